@@ -1,0 +1,19 @@
+# Notes
+
+## Open questions about the spec
+- **Does a sentence have to make sense?** The spec asks only that the displayed grammar can read it,
+  so grammatical nonsense scores like anything else.
+- **Does a tie beat the distance?** We say no. The sentence scores, but the round isn't won.
+- **What is a reading?** We take it to be a role (noun, verb and so on) for each word so far. Two
+  parses that give every word the same role are one reading.
+
+## Rules that must always hold
+1. A sentence scores only if the grammar on the screen reads all of it, and it has the round's
+   required words.
+2. The hound never refuses a sentence that the grammar on the screen allows.
+3. The hound ranks readings the same way every time: the same words get the same trail and the same
+   distance, whatever was typed or erased before.
+4. The hound backtracks only when his current reading can't take the next word.
+5. I get one point for each word that he retraces, and no others. Repeating a sentence earns nothing
+   more, and a worse try never costs me points.
+6. Every round can be won.
