@@ -1,0 +1,15 @@
+// The game's colors. Each one repeats something that the text or a mark also says.
+import extra/tui { Style }
+import ./grammar { Role }
+
+pub const plain = Style {}
+pub const faint = Style { dim: true }
+pub const strong = Style { bold: true }
+
+pub table of_role(role: Role) -> Style {
+  :noun or :nouns or :folk => Style { color: :cyan }
+  :verb or :verbs or :did  => Style { color: :green }
+  :adj or :done            => Style { color: :magenta }
+  :prep                    => Style { color: :yellow }
+  :the or :that or :stop   => Style {}
+}
