@@ -1,0 +1,60 @@
+// A slow, plain version of the game for the tests to compare with. It works from the text that the
+// player sees, and calls none of the game's code.
+
+// The grammar as it's displayed. view.tests checks that the screen shows just these lines.
+pub const grammar_lines: List<Text> = [
+  "Sentence = One [Aside|that Does] Does .",
+  "        or Many [Aside|that Do] Do .",
+  "One      = the [adj] [noun] noun",
+  "Aside    = done [Place]",
+  "Place    = prep Thing",
+  "Thing    = One|Many",
+  "Many     = [the] [adj] [noun] nouns",
+  "        or the folk",
+  "Does     = (verbs|did) [Thing] [Place]",
+  "Do       = (verb|did) [Thing] [Place]",
+]
+
+// Returns what a name or a bracket can be replaced with, or nothing if `part` is a role.
+fn replacements(part: Str) -> List<Text> {
+  if part.starts_with("[") { return [Text()] + alternatives(part[1..part.size - 1]) }
+  if part.starts_with("(") { return alternatives(part[1..part.size - 1]) }
+
+  var forms = List<Text>(), name = ""
+  for line in grammar_lines {
+    if not line.starts_with(" ") { name = line[..8].trim() }
+    if name != part { continue }
+    forms.append(if line.has('[') { [copy line[11..]] } else { alternatives(line[11..]) })
+  }
+
+  forms
+}
+
+fn alternatives(text: Str) -> List<Text> { text.split('|').map(form => copy form) }
+
+// Rewrites the start of `goal` until it's a role. Returns each role that can come first, with the
+// text that has to follow it.
+pub fn openings(goal: Str) -> List<(Text, Text)> {
+  text = goal.trim()
+  if text.is_empty() { return [] }
+  size = if text.starts_with("[") { text.find_or_end(']') + 1 } else { text.find_or_end(' ') }
+  forms = replacements(text[..size])
+  if forms.is_empty() { return [(copy text[..size], copy text[size..].trim())] }
+  forms.flat_map(form => openings(form + text[size..]))
+}
+
+// Returns each text that could be left to read after roles with these labels.
+pub fn remainders(labels: [Text]) -> List<Text> {
+  var goals: List<Text> = ["Sentence"]
+  for label in labels { goals = after(goals, label) }
+  goals
+}
+
+pub fn after(goals: [Text], label: Str) -> List<Text> {
+  var rests = List<Text>()
+  for (first, rest) in goals.flat_map(goal => openings(goal)) {
+    if first == label { rests.push_unique(rest) }
+  }
+
+  rests
+}
