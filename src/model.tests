@@ -58,3 +58,22 @@ pub fn after(goals: [Text], label: Str) -> List<Text> {
 
   rests
 }
+
+// Returns the first reading of all the words that a depth-first search finds. Each word is given as
+// the labels of its roles, likeliest first.
+pub fn first_reading(words: [List<Text>], goals: [Text]) -> List<Text>? {
+  if goals.is_empty() { return none }
+  labels = words.first() else return List<Text>()
+  for label in labels {
+    if first_reading(words[1..], after(goals, label)) is some(rest) { return [label] + rest }
+  }
+
+  none
+}
+
+// Counts the steps back from the end of one trail until it's on the way to another.
+pub fn steps_back(from: [Text], to: [Text]) -> Int {
+  var size = from.size
+  while from[..size] != to[..size] { size -= 1 }
+  from.size - size
+}

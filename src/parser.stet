@@ -15,6 +15,44 @@ pub spec fn matches(pattern: Pattern, roles: [Role], from: Int, to: Int) -> Bool
   }
 }
 
+// Whatever matches still does with its last role untyped.
+proof fn matches_with_less(pattern: Pattern, roles: [Role], last: Role, from: Int, to: Int) {
+  claim if matches(pattern, roles + [last], from, to) { matches(pattern, roles, from, to) }
+
+  match pattern {
+    :word(_) => {}
+    :optional(inner) | :rule(_, inner) => matches_with_less(inner, roles, last, from, to)
+    :then(first, second) => {
+      prove every middle: Int {
+        if matches(first, roles + [last], from, middle)
+            and matches(second, roles + [last], middle, to) {
+          matches(first, roles, from, middle) and matches(second, roles, middle, to)
+        }
+      } by {
+        matches_with_less(first, roles, last, from, middle)
+        matches_with_less(second, roles, last, middle, to)
+      }
+    }
+    :either(first, second) => {
+      matches_with_less(first, roles, last, from, to)
+      matches_with_less(second, roles, last, from, to)
+    }
+  }
+}
+
+// A reading that has died can't come back to life with more words.
+pub proof fn begins_with_less(roles: [Role], last: Role) {
+  claim if begins_sentence(roles + [last]) { begins_sentence(roles) }
+
+  prove every size: Int {
+    if matches(grammar.sentence, roles + [last], 0, size) {
+      matches(grammar.sentence, roles, 0, size)
+    }
+  } by {
+    matches_with_less(grammar.sentence, roles, last, 0, size)
+  }
+}
+
 // Returns each position where `pattern` can end, if it begins at `from`.
 fn ends(pattern: Pattern, roles: [Role], from: Int) -> Set<Int> {
   claim every to: Int { result.has(to) == matches(pattern, roles, from, to) }
@@ -45,11 +83,16 @@ fn ends(pattern: Pattern, roles: [Role], from: Int) -> Set<Int> {
   found
 }
 
-// Says whether these roles make a sentence, or could once more words are added.
-pub fn can_begin(roles: [Role]) -> Bool {
-  claim result == any size: Int {
+// These roles make a sentence, or could once more words are added.
+pub spec fn begins_sentence(roles: [Role]) -> Bool {
+  opaque
+  any size: Int {
     size >= roles.size and matches(grammar.sentence, roles, 0, size)
   }
+}
+
+pub fn can_begin(roles: [Role]) -> Bool {
+  claim result == begins_sentence(roles)
 
   ends(grammar.sentence, roles, 0).any(size => size >= roles.size)
 }

@@ -1,0 +1,73 @@
+import ./model
+import ./vocabulary
+
+fn after(text: Str) -> Hound {
+  var hound = Hound.new()
+  for spelling in text.words() {
+    expect hound.read(vocabulary.find(spelling) else panic("no such word"))
+  }
+
+  hound
+}
+
+fn labels(roles: [Role]) -> List<Text> { roles.map(role => copy role.label) }
+
+test "the old man the boats" {
+  expect after("the old man").readings == [[:the, :adj, :noun], [:the, :folk, :verb]]
+  hound = after("the old man the boats .")
+  expect labels(hound.current()).join(" ") == "the folk verb the nouns ."
+  expect hound.retraces == [0, 0, 0, 2, 0, 0] and hound.has_read_sentence()
+  expect hound.dead_ends == [DeadEnd { reading: [:the, :adj, :noun], was_followed: true }]
+}
+
+expect after("the horse raced past the barn fell .").retraces == [0, 0, 0, 0, 0, 0, 4, 0]
+expect after("the horse raced past the barn .").distance() == 0
+expect after("the dog that hunts ducks the police .").distance() == 1
+
+test "a full stop can turn him, and each turn adds to the distance" {
+  expect after("the complex houses the young .").retraces == [0, 0, 0, 2, 0, 1]
+}
+
+test "a word that no reading can take leaves him as he was" {
+  var hound = after("the horse")
+  expect not hound.read(each(Word.the, Word.stop)) and hound == after("the horse")
+}
+
+test "erasing a word takes back the distance that it earned" {
+  var hound = after("the old man the")
+  hound.forget_word()
+  expect hound == after("the old man") and hound.distance() == 0
+}
+
+type Step = erase | any_word(Word) | fitting_word(u8)
+
+test "he agrees with a search of the displayed grammar, whatever was erased" (steps: List<Step>) {
+  var hound = Hound.new(), typed = List<List<Text>>(), distances: List<Int> = [0]
+  for step in steps.first_items(30) {
+    roles = hound.next_roles()
+    fitting = Word.all.filter(word => word.roles.any(role => roles.has(role)))
+    word = match step {
+      :any_word(any_word) => any_word
+      :fitting_word(choice) if not fitting.is_empty() => fitting[choice % fitting.size]
+      :fitting_word(_) | :erase => {
+        hound.forget_word()
+        if typed.pop() is not none { _ = distances.pop() }
+        continue
+      }
+    }
+
+    before = model.first_reading(typed, ["Sentence"]) else panic("it was readable")
+    expect labels(hound.current()) == before
+    expected = model.first_reading(typed + [labels(word.roles)], ["Sentence"])
+    expect fitting.has(word) == (expected is not none)
+    expect hound.read(word) == (expected is not none)
+    if expected is some(reading) {
+      typed.push(labels(word.roles))
+      distances.push(distances[distances.size - 1] + model.steps_back(before, reading))
+      expect labels(hound.current()) == reading
+      expect hound.has_read_sentence() == (word is :stop)
+    }
+
+    expect hound.distance() == distances.last()
+  }
+}
