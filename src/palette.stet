@@ -5,6 +5,9 @@ import ./grammar { Role }
 pub const plain = Style {}
 pub const faint = Style { dim: true }
 pub const strong = Style { bold: true }
+pub const wrong = Style { color: :red }
+pub const retraced = Style { color: :red, bold: true }
+pub const key = Style { color: :yellow }
 
 pub table of_role(role: Role) -> Style {
   :noun or :nouns or :folk => Style { color: :cyan }

@@ -1,8 +1,34 @@
-// What the screen shows, and what each key does.
+// How the screen is divided, and where its keys go.
 import extra/term_ui as ui
+import extra/tui { Frame, Run }
+import ./field
+import ./game { Game }
 import ./guide
+import ./narrator
+import ./palette
 
-pub fn show() {
-  ui.canvas((edit frame) => guide.draw(edit frame))
+const keys = [("Space", "word"), ("Tab", "complete"), ("Enter", "finish"), ("Esc", "quit")]
+
+pub fn show(edit state: Game) {
+  ui.intercept_keys(event => state.handle(event))
   if ui.is_pressed(:escape) { ui.quit() }
+
+  ui.canvas((edit frame) => field.draw(edit frame, state.typed))
+  line([narrator.remark(state.typed)])
+  ui.canvas(height: :fixed(guide.height), (edit frame) => guide.draw(edit frame, state.typed))
+  line(key_runs())
+}
+
+fn line(runs: [Run]) {
+  ui.canvas(height: :fixed(1), (edit frame) => frame.put_row(1, 0, runs))
+}
+
+fn key_runs() -> List<Run> {
+  var runs = List<Run>()
+  for (key, action) in keys {
+    runs.push(Run { text: key, style: palette.key })
+    runs.push(Run { text: " {action}  ", style: palette.faint })
+  }
+
+  runs
 }

@@ -2,9 +2,27 @@
 import ./model
 import ./vocabulary
 
-fn screen() -> Text {
-  var session = ui.Session.new((80, 24))
-  session.render((edit provider) => with ui.View = edit provider { show() }).text()
+const backspace = "\x7f"
+const ctrl_u = "\x15"
+const ctrl_w = "\x17"
+
+fn render(edit session: ui.Session, edit state: Game) -> Text {
+  session.render((edit provider) => with ui.View = edit provider { show(edit state) }).text()
+}
+
+fn play(typing: Str) -> (Game, Text) {
+  var state = Game.new(), session = ui.Session.new((80, 24))
+  session.send_keys(typing)
+  shown = render(edit session, edit state)
+  (state, shown)
+}
+
+fn screen(typing: Str = "") -> Text { play(typing).1 }
+
+// Returns the words that the hound has read, and then the draft.
+fn sentence(typing: Str) -> Text {
+  typed = play(typing).0.typed
+  "{typed.hound.words.map(word => word.spelling()).join(" ")}|{typed.draft}"
 }
 
 test "the screen shows the whole grammar" {
@@ -15,4 +33,39 @@ test "the screen shows every word, after its roles in order" {
   shown = screen()
   for word in vocabulary.spelled { expect shown.contains(" {word.name}") }
   expect shown.contains("noun›verb:   man dog ship train")
+}
+
+test "a space ends a word, and a full stop or Enter ends the sentence" {
+  expect sentence("The  old, ma") == "the old|ma"
+  expect sentence("the old man" + each(".", "\r", " .", ".. ")) == "the old man .|"
+}
+
+expect sentence("\x1b[200~the old\nman.\x1b[201~") == "the old man .|"
+expect sentence("the old man.du") == "|du"
+
+test "Tab completes a word, and prefers one that can come next" {
+  expect sentence("t\tco\thou\t") == "the complex houses|"
+  expect sentence("ducks t\t") == "ducks that|"
+  expect sentence("\tz\t") == "|z"
+}
+
+test "erasing works by the letter, the word and the sentence" {
+  expect sentence("the old {backspace}") == "the|old"
+  expect sentence("the old {backspace.repeat(3)}") == "the|o"
+  expect sentence("the old man.{backspace}") == "the old man|"
+  expect sentence("the old ma{ctrl_w}{ctrl_w}") == "the|"
+  expect sentence("the old ma{ctrl_u}{backspace}{ctrl_w}") == "|"
+}
+
+test "a word that's refused stays to be corrected, and the screen says why" {
+  expect sentence("the old man cat.") == "the old man|cat"
+  expect screen("the cat ").contains("He doesn't know that word.")
+  expect screen("the the ").contains("No trail takes “the”. Next: adj, noun, nouns, folk")
+  expect screen("the horse.").contains("It can't end there.")
+  expect not screen("the cat {backspace}").contains("doesn't know")
+}
+
+test "the screen says why he doubled back" {
+  expect screen("the old man the ")
+    .contains("“the” sends him back 2 words: “old” is a kind of people.")
 }

@@ -1,0 +1,79 @@
+// A sentence that's being typed. The hound reads each word as soon as it's ended.
+import ./grammar { Role }
+import ./hound { Hound }
+import ./vocabulary { Word }
+
+pub type Refusal = unknown_word | no_trail(Word)
+
+pub type Attempt {
+  pub readonly hound: Hound,
+  // The letters of the word that he hasn't read yet.
+  pub readonly draft: Text = "",
+  pub readonly refusal: Refusal? = none,
+  // These are kept because the screen asks for them many times for each key.
+  pub readonly next_roles: List<Role>,
+}
+
+pub fn Attempt.new() -> Attempt {
+  fresh = Hound.new()
+  Attempt { next_roles: fresh.next_roles(), hound: fresh }
+}
+
+pub fn Attempt.is_finished(self) -> Bool { @hound.words.last() == :stop }
+
+pub fn Attempt.can_take(self, word: Word) -> Bool { word.roles.any(role => @next_roles.has(role)) }
+
+// A letter after the full stop starts a new sentence.
+pub fn Attempt.type_letter(edit self, letter: Char) {
+  if @is_finished() { self = Attempt.new() }
+  @refusal = none
+  @draft.push_char(letter.lower_ascii())
+}
+
+// A word that's refused stays in the draft, to be corrected.
+pub fn Attempt.end_word(edit self) {
+  if @draft.is_empty() { return }
+  if vocabulary.find(@draft) is some(word) { @offer(word) } else { @refusal = :unknown_word }
+}
+
+pub fn Attempt.end_sentence(edit self) {
+  @end_word()
+  if @draft.is_empty() and not @is_finished() { @offer(:stop) }
+}
+
+fn Attempt.offer(edit self, word: Word) {
+  if @hound.read(word) { @reset_draft("") } else { @refusal = :no_trail(word) }
+}
+
+fn Attempt.reset_draft(edit self, draft: Str) {
+  @draft = draft
+  @refusal = none
+  @next_roles = @hound.next_roles()
+}
+
+// Returns the word that the draft is the start of, and prefers one that can come next.
+pub fn Attempt.suggestion(self) -> Word? {
+  if @draft.is_empty() { return none }
+  words = vocabulary.spelled.filter(word => word.name.starts_with(@draft))
+  words.first_where(word => @can_take(word)) else words.first()
+}
+
+pub fn Attempt.accept_suggestion(edit self) {
+  if @suggestion() is some(word) { @draft = word.name }
+  @end_word()
+}
+
+// As in any line of text, erasing the space after a word opens that word again.
+pub fn Attempt.erase_letter(edit self) {
+  @refusal = none
+  if @draft.pop() is not none { return }
+  last = @hound.words.last() else return
+  draft = if last is :stop { "" } else { last.name }
+  @hound.forget_word()
+  @reset_draft(draft)
+}
+
+pub fn Attempt.erase_word(edit self) {
+  if @draft.is_empty() { @hound.forget_word() }
+  @reset_draft("")
+}
