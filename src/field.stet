@@ -2,6 +2,7 @@
 import extra/tui { Frame }
 import ./attempt { Attempt }
 import ./palette
+import ./trails
 import ./vocabulary { Word }
 
 const margin = 2
@@ -27,6 +28,7 @@ fn column_starts(words: [Word], screen_width: Int) -> List<Int> {
 pub fn draw(edit frame: Frame, typed: Attempt) {
   starts = column_starts(typed.hound.words, frame.columns)
   draw_sentence(edit frame, 0, starts, typed)
+  trails.draw(edit frame, 1, starts, typed.hound)
 }
 
 fn draw_sentence(edit frame: Frame, row: Int, starts: [Int], typed: Attempt) {

@@ -7,6 +7,7 @@ pub const faint = Style { dim: true }
 pub const strong = Style { bold: true }
 pub const wrong = Style { color: :red }
 pub const retraced = Style { color: :red, bold: true }
+pub const trail = Style { color: :yellow, bold: true }
 pub const key = Style { color: :yellow }
 
 pub table of_role(role: Role) -> Style {
