@@ -1,5 +1,5 @@
 // The field where the sentence is laid out, with a column for each word.
-import extra/tui { Frame }
+import extra/tui { Frame, Run }
 import ./attempt { Attempt }
 import ./palette
 import ./trails
@@ -25,10 +25,18 @@ fn column_starts(words: [Word], screen_width: Int) -> List<Int> {
   starts
 }
 
-pub fn draw(edit frame: Frame, typed: Attempt) {
+pub fn draw(edit frame: Frame, typed: Attempt, tip: Str) {
   starts = column_starts(typed.hound.words, frame.columns)
   draw_sentence(edit frame, 0, starts, typed)
+  if typed.hound.words.is_empty() { return draw_tip(edit frame, 2, tip) }
   trails.draw(edit frame, 1, starts, typed.hound)
+}
+
+fn draw_tip(edit frame: Frame, top: Int, tip: Str) {
+  width = max(frame.columns - 2 * (margin + 1), 1)
+  for index, row in tui.wrap([Run { text: tip, style: palette.tip }], width) {
+    frame.put_row(margin + 1, top + index, row)
+  }
 }
 
 fn draw_sentence(edit frame: Frame, row: Int, starts: [Int], typed: Attempt) {

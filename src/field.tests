@@ -5,7 +5,7 @@ fn drawn(text: Str, size: (Int, Int)) -> Text {
     typed.end_word()
   }
 
-  draw(edit frame, typed)
+  draw(edit frame, typed, "")
   frame.text()
 }
 

@@ -1,21 +1,53 @@
 // The state of a game, and what each key does to it.
 import extra/tui { Event }
 import ./attempt { Attempt }
+import ./rounds { Round }
+import ./score { Card }
 
-pub type Game { pub readonly typed: Attempt }
+// Each round keeps its own sentence, so the player can leave it and come back.
+pub type Game {
+  pub readonly round_index: Size = 0,
+  pub readonly cards: List<Card>,
+  attempts: List<Attempt>,
+}
 
-pub fn Game.new() -> Game { Game { typed: Attempt.new() } }
+pub fn Game.new() -> Game {
+  Game {
+    cards: rounds.all.map(round => Card.new(round.goal)),
+    attempts: List.filled(rounds.all.size, Attempt.new()),
+  }
+}
+
+pub fn Game.round(self) -> read Round { rounds.all[@round_index] }
+pub fn Game.card(self) -> read Card { @cards[@round_index] }
+pub fn Game.typed(self) -> read Attempt { @attempts[@round_index] }
+
+pub fn Game.total_score(self) -> Int { @cards.sum(card => card.best) }
+pub fn Game.rounds_won(self) -> Size { @cards.count(card => card.is_won()) }
+
+// Returns the first round that isn't won yet, going on from this one and wrapping around.
+pub fn Game.next_unwon_round(self) -> Size? {
+  for step in 1..=@cards.size {
+    index = (@round_index + step) % @cards.size
+    if not @cards[index].is_won() { return index }
+  }
+
+  none
+}
 
 // Returns false for an event that the game has no use for.
 pub fn Game.handle(edit self, event: Event) -> Bool {
+  edit typed = @attempts[@round_index]
   match event {
     :key(:char(char), :plain | :shift) => @type_char(char)
     :paste(text) => for char in text.chars { @type_char(char) }
-    :key(:enter, :plain) => @typed.end_sentence()
-    :key(:tab, :plain) => @typed.accept_suggestion()
-    :key(:backspace, :plain) | :key(:char('h'), :ctrl) => @typed.erase_letter()
-    :key(:char('w'), :ctrl) => @typed.erase_word()
-    :key(:char('u'), :ctrl) => @typed = Attempt.new()
+    :key(:enter, :plain) => if typed.is_finished() { @go_on() } else { @type_char('.') }
+    :key(:tab, :plain) => typed.accept_suggestion()
+    :key(:backspace, :plain) | :key(:char('h'), :ctrl) => typed.erase_letter()
+    :key(:char('w'), :ctrl) => typed.erase_word()
+    :key(:char('u'), :ctrl) => typed = Attempt.new()
+    :key(:right, :plain) => @round_index = (@round_index + 1) % @cards.size
+    :key(:left, :plain) => @round_index = (@round_index - 1).floor_mod(@cards.size)
     else => return false
   }
 
@@ -23,10 +55,23 @@ pub fn Game.handle(edit self, event: Event) -> Bool {
 }
 
 fn Game.type_char(edit self, char: Char) {
+  edit typed = @attempts[@round_index]
   match char {
-    'a'..='z' | 'A'..='Z' => @typed.type_letter(char)
-    '.' => @typed.end_sentence()
-    _ if char.is_space() => @typed.end_word()
+    'a'..='z' | 'A'..='Z' => typed.type_letter(char)
+    '.' => {
+      typed.end_sentence()
+      @cards[@round_index].record(typed.hound)
+    }
+    _ if char.is_space() => typed.end_word()
     else => {}
+  }
+}
+
+// After a finished sentence, the player moves on if the round is won, and otherwise tries again.
+fn Game.go_on(edit self) {
+  if @card().is_won() and @next_unwon_round() is some(index) {
+    @round_index = index
+  } else {
+    @attempts[@round_index] = Attempt.new()
   }
 }

@@ -1,16 +1,43 @@
 // The line under the trails, which says what has just happened.
 import extra/tui { Run }
 import ./attempt { Attempt, Refusal }
+import ./game { Game }
 import ./palette
+import ./score
 
-pub fn remark(typed: Attempt) -> Run {
+pub fn remark(state: Game) -> Run {
+  typed = state.typed()
   if typed.refusal is some(refusal) {
     return Run { text: refusal_text(typed, refusal), style: palette.wrong }
   }
 
+  if typed.is_finished() { return verdict(state) }
   if turn_text(typed) is some(text) { return Run { text, style: palette.retraced } }
-  if typed.is_finished() { return Run { text: "He has read it all." } }
   Run { text: "Next: {choices(typed)}", style: palette.faint }
+}
+
+fn verdict(state: Game) -> Run {
+  card = state.card()
+  reader = state.typed().hound
+  missing = score.missing_words(card.goal, reader.words).map(word => "“{word.name}”")
+  if not missing.is_empty() {
+    return Run { text: "No score: it needs {missing.join(" and ")}.", style: palette.wrong }
+  }
+
+  retraced = "He retraced {reader.distance().with_noun("word", "words")}"
+  if reader.distance() <= card.goal.to_beat {
+    return Run {
+      text: "{retraced}, and you need {card.goal.to_beat + 1}. Erase a little, or type another.",
+    }
+  }
+
+  text = if state.next_unwon_round() is none {
+    "{retraced}. Every round is won, and the hound is fast asleep!"
+  } else {
+    "{retraced}. Round won! Press Enter to go on, or try for more."
+  }
+
+  Run { text, style: palette.won }
 }
 
 fn refusal_text(typed: Attempt, refusal: Refusal) -> Text {

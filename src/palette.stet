@@ -8,6 +8,8 @@ pub const strong = Style { bold: true }
 pub const wrong = Style { color: :red }
 pub const retraced = Style { color: :red, bold: true }
 pub const trail = Style { color: :yellow, bold: true }
+pub const won = Style { color: :green, bold: true }
+pub const tip = Style { italic: true }
 pub const key = Style { color: :yellow }
 
 pub table of_role(role: Role) -> Style {

@@ -49,7 +49,6 @@ fn kind_at(trail: Trail, at: Size, shown: [Trail]) -> Kind {
 
 // `starts` has the screen column of each word, and then of the word to come.
 pub fn draw(edit frame: Frame, top: Int, starts: [Int], reader: Hound) {
-  if reader.words.is_empty() { return }
   trails = all_trails(reader)
   room = max(frame.rows - top, 0)
   shown = trails.first_items(room).sorted_by(trail => ranks(trail.reading, reader.words))

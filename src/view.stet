@@ -6,16 +6,24 @@ import ./game { Game }
 import ./guide
 import ./narrator
 import ./palette
+import ./scoreboard
 
-const keys = [("Space", "word"), ("Tab", "complete"), ("Enter", "finish"), ("Esc", "quit")]
+const keys = [
+  ("Space", "word"),
+  ("Tab", "complete"),
+  ("Enter", "finish"),
+  ("←→", "round"),
+  ("Esc", "quit"),
+]
 
 pub fn show(edit state: Game) {
   ui.intercept_keys(event => state.handle(event))
   if ui.is_pressed(:escape) { ui.quit() }
 
-  ui.canvas((edit frame) => field.draw(edit frame, state.typed))
-  line([narrator.remark(state.typed)])
-  ui.canvas(height: :fixed(guide.height), (edit frame) => guide.draw(edit frame, state.typed))
+  ui.canvas(height: :fixed(scoreboard.height), (edit frame) => scoreboard.draw(edit frame, state))
+  ui.canvas((edit frame) => field.draw(edit frame, state.typed(), state.round().tip))
+  line([narrator.remark(state)])
+  ui.canvas(height: :fixed(guide.height), (edit frame) => guide.draw(edit frame, state.typed()))
   line(key_runs())
 }
 

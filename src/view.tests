@@ -21,7 +21,8 @@ fn screen(typing: Str = "") -> Text { play(typing).1 }
 
 // Returns the words that the hound has read, and then the draft.
 fn sentence(typing: Str) -> Text {
-  typed = play(typing).0.typed
+  (state, _) = play(typing)
+  typed = state.typed()
   "{typed.hound.words.map(word => word.spelling()).join(" ")}|{typed.draft}"
 }
 
@@ -68,4 +69,16 @@ test "a word that's refused stays to be corrected, and the screen says why" {
 test "the screen says why he doubled back" {
   expect screen("the old man the ")
     .contains("“the” sends him back 2 words: “old” is a kind of people.")
+}
+
+test "the screen shows the round's goal, and how near the sentence is" {
+  expect screen().contains("Use  ·old ·boats") and screen().contains("and surprise him.")
+  shown = screen("the old man the ")
+  expect shown.contains("Use  ✓old ·boats") and shown.contains("Distance 2   To beat 1   Best 0")
+}
+
+test "a finished sentence gets a verdict" {
+  expect screen("the old man the boats.").contains("He retraced 2 words. Round won!")
+  expect screen("the old like boats.").contains("He retraced 1 word, and you need 2.")
+  expect screen("the horse fell.").contains("No score: it needs “old” and “boats”.")
 }

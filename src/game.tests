@@ -1,0 +1,70 @@
+import extra/tui { Key }
+
+fn Game.press(edit self, key: Key) { expect @handle(:key(key, :plain)) }
+
+fn Game.type_text(edit self, text: Str) {
+  for char in text.chars { @press(:char(char)) }
+}
+
+fn after(text: Str) -> Game {
+  var state = Game.new()
+  state.type_text(text)
+  state
+}
+
+test "every round can be won, and Enter leads through them in order" {
+  var state = Game.new()
+  for index, round in rounds.all {
+    expect state.round_index == index and not state.card().is_won()
+    state.type_text(round.solution)
+    expect state.card().is_won()
+    state.press(:enter)
+  }
+
+  expect state.rounds_won() == rounds.all.size and state.next_unwon_round() is none
+}
+
+expect after("the old man the boats.").total_score() == 2
+
+test "a sentence that's unfinished, unreadable or short of a word scores nothing" {
+  text = each(
+    "the old man the boats ",
+    "the old man the boats near.",
+    "the old man the boats x.",
+    "the old man the ducks.",
+  )
+  expect after(text).typed().hound.distance() == 2 and after(text).total_score() == 0
+}
+
+test "a tie scores, but doesn't win, and Enter clears it for another try" {
+  var state = after("the old like boats.")
+  expect state.total_score() == 1 and state.rounds_won() == 0
+  state.press(:enter)
+  expect state.round_index == 0 and state.typed().hound.words.is_empty()
+}
+
+test "only a round's best sentence counts" {
+  expect after("the old man the boats.".repeat(3)).total_score() == 2
+  expect after("the old man the boats.the old boats fell.").total_score() == 2
+  expect after("the old man the boats.the old boats sailed past the barn fell.").total_score() == 4
+}
+
+test "a sentence stays with its round, and doesn't score in another" {
+  var state = after("the old man the boats ")
+  state.press(:left)
+  state.type_text(".")
+  expect state.round_index == rounds.all.size - 1 and state.total_score() == 0
+  state.press(:right)
+  state.press(:enter)
+  expect state.cards[0].best == 2 and state.total_score() == 2
+}
+
+test "Enter skips the rounds that are won" {
+  var state = Game.new()
+  state.press(:right)
+  state.type_text(rounds.all[1].solution)
+  state.press(:left)
+  state.type_text(rounds.all[0].solution)
+  state.press(:enter)
+  expect state.round_index == 2
+}
