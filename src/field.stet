@@ -1,6 +1,10 @@
-// The field where the sentence is laid out, with a column for each word.
+// The field where the dog runs along the sentence, above its trails.
 import extra/tui { Frame, Run }
 import ./attempt { Attempt }
+import ./columns
+import ./dog
+import ./game { Game }
+import ./hound { Hound }
 import ./palette
 import ./trails
 import ./vocabulary { Word }
@@ -10,26 +14,46 @@ const margin = 2
 // The room that's kept to the right of the last word, when a long sentence scrolls.
 const room_ahead = 16
 
-// A column has room for any of the word's roles, so that nothing moves when the reading changes.
-fn column_width(word: Word) -> Size {
-  var width = word.spelling().size
-  for role in word.roles { width = max(width, role.label.size) }
-  width + 2
-}
-
-// Returns where each word's column starts, and then where the draft does.
+// Returns the screen column where each word starts, and then where the draft does.
 fn column_starts(words: [Word], screen_width: Int) -> List<Int> {
-  total = words.sum(word => column_width(word))
-  var starts: List<Int> = [min(margin, screen_width - room_ahead - total)]
-  for at, word in words { starts.push(starts[at] + column_width(word)) }
-  starts
+  left = min(margin, screen_width - room_ahead - columns.total_width(words))
+  List.filled_by(words.size + 1, at => left + columns.total_width(words[..at]))
 }
 
-pub fn draw(edit frame: Frame, typed: Attempt, tip: Str) {
-  starts = column_starts(typed.hound.words, frame.columns)
-  draw_sentence(edit frame, 0, starts, typed)
-  if typed.hound.words.is_empty() { return draw_tip(edit frame, 2, tip) }
-  trails.draw(edit frame, 1, starts, typed.hound)
+// From the top, the field has the dog, the sentence, and the trails or the round's tip.
+pub fn draw(edit frame: Frame, state: Game) {
+  typed = state.typed()
+  reader = typed.hound
+  starts = column_starts(reader.words, frame.columns)
+  draw_scrolled_words(edit frame, starts, reader.words)
+  draw_points(edit frame, dog.height - 1, starts, reader)
+  is_tired = typed.is_finished() and state.next_unwon_round() is none
+  state.dog.draw(edit frame, starts[0], reader, is_tired)
+  draw_sentence(edit frame, dog.height, starts, typed)
+  if reader.words.is_empty() {
+    return draw_tip(edit frame, dog.height + 2, state.round().tip)
+  }
+
+  trails.draw(edit frame, dog.height + 1, starts, reader)
+}
+
+// The words that have scrolled off the left edge are repeated in the top row.
+fn draw_scrolled_words(edit frame: Frame, starts: [Int], words: [Word]) {
+  hidden = words.first_items(starts.count(start => start + 1 < 0))
+  if hidden.is_empty() { return }
+  frame.put(1, 0, "{hidden.map(word => word.spelling()).join(" ")} …", palette.plain)
+}
+
+// Marks each word with the number of times that he has retraced it.
+fn draw_points(edit frame: Frame, row: Int, starts: [Int], reader: Hound) {
+  var points = List.filled(reader.words.size, 0)
+  for cause, retraced in reader.retraces {
+    for at in cause - retraced..cause { points[at] += 1 }
+  }
+
+  for at, count in points {
+    if count > 0 { frame.put(starts[at] + 1, row, "+{count}", palette.retraced) }
+  }
 }
 
 fn draw_tip(edit frame: Frame, top: Int, tip: Str) {

@@ -1,6 +1,8 @@
 // The state of a game, and what each key does to it.
 import extra/tui { Event }
 import ./attempt { Attempt }
+import ./dog { Dog }
+import ./hound { Hound }
 import ./rounds { Round }
 import ./score { Card }
 
@@ -8,12 +10,14 @@ import ./score { Card }
 pub type Game {
   pub readonly round_index: Size = 0,
   pub readonly cards: List<Card>,
+  pub readonly dog: Dog,
   attempts: List<Attempt>,
 }
 
 pub fn Game.new() -> Game {
   Game {
     cards: rounds.all.map(round => Card.new(round.goal)),
+    dog: Dog.at_end(Hound.new()),
     attempts: List.filled(rounds.all.size, Attempt.new()),
   }
 }
@@ -46,12 +50,20 @@ pub fn Game.handle(edit self, event: Event) -> Bool {
     :key(:backspace, :plain) | :key(:char('h'), :ctrl) => typed.erase_letter()
     :key(:char('w'), :ctrl) => typed.erase_word()
     :key(:char('u'), :ctrl) => typed = Attempt.new()
-    :key(:right, :plain) => @round_index = (@round_index + 1) % @cards.size
-    :key(:left, :plain) => @round_index = (@round_index - 1).floor_mod(@cards.size)
+    :key(:right, :plain) => @visit((@round_index + 1) % @cards.size)
+    :key(:left, :plain) => @visit((@round_index - 1).floor_mod(@cards.size))
     else => return false
   }
 
+  @dog.notice_erasing(@attempts[@round_index].hound)
   true
+}
+
+pub fn Game.move_dog(edit self) { @dog.step(@attempts[@round_index].hound) }
+
+fn Game.visit(edit self, index: Size) {
+  @round_index = index
+  @dog = Dog.at_end(@attempts[index].hound)
 }
 
 fn Game.type_char(edit self, char: Char) {
@@ -70,7 +82,7 @@ fn Game.type_char(edit self, char: Char) {
 // After a finished sentence, the player moves on if the round is won, and otherwise tries again.
 fn Game.go_on(edit self) {
   if @card().is_won() and @next_unwon_round() is some(index) {
-    @round_index = index
+    @visit(index)
   } else {
     @attempts[@round_index] = Attempt.new()
   }

@@ -1,6 +1,7 @@
 // How the screen is divided, and where its keys go.
 import extra/term_ui as ui
 import extra/tui { Frame, Run }
+import ./dog
 import ./field
 import ./game { Game }
 import ./guide
@@ -19,9 +20,10 @@ const keys = [
 pub fn show(edit state: Game) {
   ui.intercept_keys(event => state.handle(event))
   if ui.is_pressed(:escape) { ui.quit() }
+  if state.dog.is_running(state.typed().hound) and ui.every("run", dog.tick) { state.move_dog() }
 
   ui.canvas(height: :fixed(scoreboard.height), (edit frame) => scoreboard.draw(edit frame, state))
-  ui.canvas((edit frame) => field.draw(edit frame, state.typed(), state.round().tip))
+  ui.canvas((edit frame) => field.draw(edit frame, state))
   line([narrator.remark(state)])
   ui.canvas(height: :fixed(guide.height), (edit frame) => guide.draw(edit frame, state.typed()))
   line(key_runs())

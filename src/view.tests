@@ -82,3 +82,15 @@ test "a finished sentence gets a verdict" {
   expect screen("the old like boats.").contains("He retraced 1 word, and you need 2.")
   expect screen("the horse fell.").contains("No score: it needs “old” and “boats”.")
 }
+
+test "the dog acts out a turn, and then the screen rests" {
+  var state = Game.new(), session = ui.Session.new((80, 24)), has_faced_back = false
+  session.send_keys("the old man the ")
+  for _ in 0..60 {
+    if render(edit session, edit state).contains("o_ ° U)") { has_faced_back = true }
+    session.advance(dog.tick)
+  }
+
+  expect has_faced_back and render(edit session, edit state).contains("(U ° _o")
+  expect session.next_timeout() is none
+}

@@ -1,0 +1,35 @@
+import ./vocabulary { Word }
+
+fn after(words: [Word]) -> Hound {
+  var reader = Hound.new()
+  for word in words { expect reader.read(word) }
+  reader
+}
+
+// Returns the positions where he turns around, and the one where he stops.
+fn turning_points(reader: Hound) -> List<Int> {
+  var dog = Dog.at_end(Hound.new()), points = List<Int>(), was_going_back = false
+  while dog.is_running(reader) {
+    from = dog.position
+    dog.step(reader)
+    if (dog.position < from) != was_going_back { points.push(from) }
+    was_going_back = dog.position < from
+  }
+
+  points + [dog.position]
+}
+
+test "he runs back to the fork, and then on to the end" {
+  expect turning_points(after([:the, :old, :man, :the, :boats])) == [17, 5, 29]
+}
+
+test "he never turns on a sentence that he read rightly" {
+  expect turning_points(after([:the, :horse, :fell, :stop])) == [21]
+}
+
+test "he jumps back over an erased word" {
+  var reader = after([:the, :old, :man, :the]), dog = Dog.at_end(reader)
+  reader.forget_word()
+  dog.notice_erasing(reader)
+  expect dog.position == 17 and not dog.is_running(reader)
+}
