@@ -6,8 +6,12 @@ import ./hound { Hound }
 import ./rounds { Round }
 import ./score { Card }
 
+// `hinting` and `leaving` only change the narrator's line, and last until the next key.
+pub type Mode = playing | reading_help | hinting | leaving | over
+
 // Each round keeps its own sentence, so the player can leave it and come back.
 pub type Game {
+  pub readonly mode: Mode = :playing,
   pub readonly round_index: Size = 0,
   pub readonly cards: List<Card>,
   pub readonly dog: Dog,
@@ -41,8 +45,20 @@ pub fn Game.next_unwon_round(self) -> Size? {
 
 // Returns false for an event that the game has no use for.
 pub fn Game.handle(edit self, event: Event) -> Bool {
+  if @mode is :over { return true }
+
+  // Ctrl-C and Ctrl-Z have to reach the terminal's own handling, even from the help.
+  if @mode is :reading_help and event is not :key(_, :ctrl) {
+    @mode = :playing
+    return true
+  }
+
+  was_leaving = replace(edit @mode, :playing) is :leaving
   edit typed = @attempts[@round_index]
   match event {
+    :key(:escape, _) => @mode = if was_leaving or @total_score() == 0 { :over } else { :leaving }
+    :key(:char('?'), :plain | :shift) => @mode = :reading_help
+    :key(:char('!'), :plain | :shift) => @mode = :hinting
     :key(:char(char), :plain | :shift) => @type_char(char)
     :paste(text) => for char in text.chars { @type_char(char) }
     :key(:enter, :plain) => if typed.is_finished() { @go_on() } else { @type_char('.') }

@@ -2,19 +2,19 @@
 // drift apart.
 
 // The job that a word does in a sentence. The grammar and the trails show it by its label.
-pub table Role | label: Str | meaning: Str {
-  the          | "the"      | "the word that starts a thing"
-  that         | "that"     | "the word that starts a remark"
-  adj          | "adj"      | "an adjective"
-  noun         | "noun"     | "a singular noun"
-  nouns        | "nouns"    | "a plural noun"
-  folk         | "folk"     | "a kind of people"
-  verb         | "verb"     | "what many do"
-  verbs        | "verbs"    | "what one does"
-  did          | "did"      | "what someone did"
-  done         | "done"     | "what was done to someone"
-  prep         | "prep"     | "a preposition"
-  stop         | "."        | "the full stop"
+pub table Role | label: Str | meaning: Str           | example: Str {
+  the          | "the"      | "the article"          | "THE dog"
+  that         | "that"     | "a relative pronoun"   | "ducks THAT fish"
+  adj          | "adj"      | "an adjective"         | "the OLD dog"
+  noun         | "noun"     | "a singular noun"      | "the SHIP"
+  nouns        | "nouns"    | "a plural noun"        | "the BOATS"
+  folk         | "folk"     | "a noun for people"    | "the OLD"
+  verb         | "verb"     | "a plural verb"        | "people FISH"
+  verbs        | "verbs"    | "a singular verb"      | "the dog HUNTS"
+  did          | "did"      | "a past-tense verb"    | "the dog RACED"
+  done         | "done"     | "a passive participle" | "(that was) RACED"
+  prep         | "prep"     | "a preposition"        | "PAST the barn"
+  stop         | "."        | "the full stop"        | ""
 }
 
 // A rule holds the rules that it uses, so none can use itself, and no sentence can be padded

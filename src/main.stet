@@ -38,6 +38,9 @@ fn main() -> u8 {
     return io.report(1, "hound: can't use the terminal: {e}")
   }
 
+  Console.print(
+    "Score {state.total_score()}, with {state.rounds_won()} of {state.cards.size} rounds won."
+  )
   match ending {
     :quit => 0
     :interrupted => 130  // as a shell reports Ctrl-C

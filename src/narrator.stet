@@ -7,6 +7,11 @@ import ./score
 
 pub fn remark(state: Game) -> Run {
   typed = state.typed()
+  if state.mode is :leaving {
+    return Run { text: "Your score isn't saved. Press Esc again to quit.", style: palette.trail }
+  }
+
+  if state.mode is :hinting { return Run { text: hint(state), style: palette.trail } }
   if typed.refusal is some(refusal) {
     return Run { text: refusal_text(typed, refusal), style: palette.wrong }
   }
@@ -14,6 +19,16 @@ pub fn remark(state: Game) -> Run {
   if typed.is_finished() { return verdict(state) }
   if turn_text(typed) is some(text) { return Run { text, style: palette.retraced } }
   Run { text: "Next: {choices(typed)}", style: palette.faint }
+}
+
+// Gives away one more word of the round's solution than the player has already typed.
+fn hint(state: Game) -> Text {
+  solution = state.round().solution.replace(".", " .").words().map(word => copy word)
+  typed = state.typed().hound.words.map(word => copy word.spelling())
+  var known = 0
+  while known < solution.size and typed.get(known) == solution[known] { known += 1 }
+  shown = solution.first_items(known + 1).join(" ").replace(" .", ".")
+  if shown.ends_with(".") { "Hint: {shown}" } else { "Hint: {shown} …" }
 }
 
 fn verdict(state: Game) -> Run {
@@ -61,5 +76,5 @@ fn turn_text(typed: Attempt) -> Text? {
   fork = last - retraced
   cause = if words[last] is :stop { "The full stop" } else { "“{words[last].name}”" }
   role = typed.hound.current()[fork]
-  "{cause} sends him back {retraced.with_noun("word", "words")}: “{words[fork].name}” is {role.meaning}."
+  "{cause} sends him back {retraced.with_noun("word", "words")}: “{words[fork].name}” is now {role.meaning}."
 }

@@ -5,23 +5,42 @@ import ./dog
 import ./field
 import ./game { Game }
 import ./guide
+import ./help
 import ./narrator
 import ./palette
 import ./scoreboard
+
+// The grammar and the words have to be shown whole, and so does a round's tip.
+const min_columns = 80
+const min_rows = 23
 
 const keys = [
   ("Space", "word"),
   ("Tab", "complete"),
   ("Enter", "finish"),
   ("←→", "round"),
+  ("!", "hint"),
+  ("?", "help"),
   ("Esc", "quit"),
 ]
 
 pub fn show(edit state: Game) {
   ui.intercept_keys(event => state.handle(event))
-  if ui.is_pressed(:escape) { ui.quit() }
+  if state.mode is :over { ui.quit() }
   if state.dog.is_running(state.typed().hound) and ui.every("run", dog.tick) { state.move_dog() }
 
+  ui.with_size((columns, rows) => {
+    if columns < min_columns or rows < min_rows {
+      ui.text("The hound needs more room. Make the window at least {min_columns} by {min_rows}.")
+    } else if state.mode is :reading_help {
+      ui.canvas((edit frame) => help.draw(edit frame))
+    } else {
+      show_round(state)
+    }
+  })
+}
+
+fn show_round(state: Game) {
   ui.canvas(height: :fixed(scoreboard.height), (edit frame) => scoreboard.draw(edit frame, state))
   ui.canvas((edit frame) => field.draw(edit frame, state))
   line([narrator.remark(state)])

@@ -1,8 +1,10 @@
 // A Session runs the view with no terminal.
 import ./model
+import ./rounds
 import ./vocabulary
 
 const backspace = "\x7f"
+const escape = "\x1b"
 const ctrl_u = "\x15"
 const ctrl_w = "\x17"
 
@@ -68,7 +70,7 @@ test "a word that's refused stays to be corrected, and the screen says why" {
 
 test "the screen says why he doubled back" {
   expect screen("the old man the ")
-    .contains("“the” sends him back 2 words: “old” is a kind of people.")
+    .contains("“the” sends him back 2 words: “old” is now a noun for people.")
 }
 
 test "the screen shows the round's goal, and how near the sentence is" {
@@ -93,4 +95,52 @@ test "the dog acts out a turn, and then the screen rests" {
 
   expect has_faced_back and render(edit session, edit state).contains("(U ° _o")
   expect session.next_timeout() is none
+}
+
+test "the help explains the roles, and the key that closes it does nothing else" {
+  expect screen("the ?").contains("done   a passive participle")
+  expect sentence("the ?xo") == "the|o" and screen("the ?x").contains("Grammar")
+}
+
+test "a hint gives one more word than the player has found" {
+  expect screen("!").contains("Hint: the …")
+  expect screen("the old dog !").contains("Hint: the old man …")
+  expect screen("the old man the boats" + each(" !", ".!")).contains("Hint: the old man the boats.")
+  expect not screen("!t").contains("Hint")
+}
+
+test "Esc asks again before it throws a score away" {
+  expect play(escape).0.mode is :over
+  expect screen("the old man the boats.{escape}").contains("Press Esc again")
+  var (state, _) = play("the old man the boats.{escape}")
+  expect state.handle(:key(:char('t'), :plain)) and state.handle(:key(:escape, :plain))
+  expect state.mode is :leaving
+  expect state.handle(:key(:escape, :plain)) and state.mode is :over
+}
+
+test "a screen of any size shows all of the grammar and the words, or asks for room" (
+  columns: u8,
+  rows: u8,
+) {
+  var state = Game.new(), session = ui.Session.new((Int(columns), Int(rows)))
+  session.send_keys("the fish raced like the old dog train like ")
+  shown = render(edit session, edit state)
+  expect shown.contains("Grammar") == (columns >= 80 and rows >= 23)
+  if shown.contains("Grammar") {
+    for line in model.grammar_lines { expect shown.contains(line) }
+    for word in vocabulary.spelled { expect shown.contains(" {word.name}") }
+  }
+}
+
+test "the smallest screen still has the whole guide, each tip and the whole help" {
+  var state = Game.new(), session = ui.Session.new((min_columns, min_rows))
+  expect render(edit session, edit state).contains(model.grammar_lines[9])
+  for round in rounds.all {
+    shown = render(edit session, edit state).words().map(word => copy word).join(" ")
+    expect shown.contains(round.tip)
+    session.send_event(:key(:right, :plain))
+  }
+
+  session.send_keys("?")
+  expect render(edit session, edit state).contains("Press any key")
 }
