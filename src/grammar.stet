@@ -46,14 +46,14 @@ const many = Pattern.rule(
 
 const thing = Pattern.rule("Thing", :either(one, many))
 const place = Pattern.rule("Place", :then(:word(:prep), thing))
-const aside = Pattern.rule("Aside", :then(:word(:done), :optional(place)))
+const tag = Pattern.rule("Tag", :then(:word(:done), :optional(place)))
 
 fn action(name: Str, present: Role) -> Pattern {
   :rule(name, sequence([:either(:word(present), :word(:did)), :optional(thing), :optional(place)]))
 }
 
 fn clause(subject: Pattern, deed: Pattern) -> Pattern {
-  sequence([subject, :optional(:either(aside, :then(:word(:that), deed))), deed, :word(:stop)])
+  sequence([subject, :optional(:either(tag, :then(:word(:that), deed))), deed, :word(:stop)])
 }
 
 pub const sentence = Pattern.rule(
@@ -100,9 +100,13 @@ fn printed(pattern: Pattern) -> Text {
     :word(role) => role.label
     :optional(inner) => "[{printed(inner)}]"
     :then(first, second) => "{printed_part(first)} {printed_part(second)}"
-    :either(first, second) => "{printed(first)}|{printed(second)}"
+    :either(first, second) => "{printed_choice(first)}|{printed_choice(second)}"
     :rule(name, _) => name
   }
+}
+
+fn printed_choice(choice: Pattern) -> Text {
+  if choice is :then(_, _) { "({printed(choice)})" } else { printed(choice) }
 }
 
 fn printed_part(part: Pattern) -> Text {

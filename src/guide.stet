@@ -8,6 +8,7 @@ import ./vocabulary { Word }
 pub const height = grammar_rows().size + 1
 
 const grammar_width = 41
+const vocabulary_width = 38
 const label_width = 12
 const kind_gap = 2
 
@@ -52,11 +53,12 @@ fn kind_runs(words: [Word], padding: Size, typed: Attempt) -> List<Run> {
 }
 
 // Kinds share a row where they fit.
-fn vocabulary_rows(width: Int, typed: Attempt) -> List<List<Run>> {
+fn vocabulary_rows(typed: Attempt) -> List<List<Run>> {
   var rows = List<List<Run>>()
   for words in vocabulary.spelled.chunks_by(word => copy word.roles) {
     runs = [Run { text: " ".repeat(kind_gap) }] + kind_runs(words, 0, typed)
-    if edit rows.last() is some(row) and tui.row_width(row) + tui.row_width(runs) <= width {
+    if edit rows.last() is some(row)
+        and tui.row_width(row) + tui.row_width(runs) <= vocabulary_width {
       row.append(runs)
     } else {
       rows.push(kind_runs(words, label_width, typed))
@@ -75,7 +77,5 @@ pub fn draw(edit frame: Frame, typed: Attempt) {
   left = grammar_width + 1
   frame.put(left - 1, 0, " Words ", palette.strong)
   frame.append("likeliest role›next ", palette.faint)
-  for index, row in vocabulary_rows(frame.columns - left, typed) {
-    frame.put_row(left, index + 1, row)
-  }
+  for index, row in vocabulary_rows(typed) { frame.put_row(left, index + 1, row) }
 }

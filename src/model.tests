@@ -3,10 +3,10 @@
 
 // The grammar as it's displayed. view.tests checks that the screen shows just these lines.
 pub const grammar_lines: List<Text> = [
-  "Sentence = One [Aside|that Does] Does .",
-  "        or Many [Aside|that Do] Do .",
+  "Sentence = One [Tag|(that Does)] Does .",
+  "        or Many [Tag|(that Do)] Do .",
   "One      = the [adj] [noun] noun",
-  "Aside    = done [Place]",
+  "Tag      = done [Place]",
   "Place    = prep Thing",
   "Thing    = One|Many",
   "Many     = [the] [adj] [noun] nouns",
@@ -37,7 +37,12 @@ fn alternatives(text: Str) -> List<Text> { text.split('|').map(form => copy form
 pub fn openings(goal: Str) -> List<(Text, Text)> {
   text = goal.trim()
   if text.is_empty() { return [] }
-  size = if text.starts_with("[") { text.find_or_end(']') + 1 } else { text.find_or_end(' ') }
+  size = match text[0] {
+    '[' => text.find_or_end(']') + 1
+    '(' => text.find_or_end(')') + 1
+    else => text.find_or_end(' ')
+  }
+
   forms = replacements(text[..size])
   if forms.is_empty() { return [(copy text[..size], copy text[size..].trim())] }
   forms.flat_map(form => openings(form + text[size..]))
