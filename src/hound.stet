@@ -1,4 +1,6 @@
 // The hound, who reads a sentence one word at a time and always follows the likeliest reading.
+part proofs/ranking
+
 import ./grammar { Role }
 import ./parser
 import ./vocabulary { Word }
@@ -11,8 +13,7 @@ pub data DeadEnd { reading: Reading, was_followed: Bool }
 
 pub type Hound {
   pub readonly words: List<Word> = [],
-  // Every reading that the grammar allows, likeliest first. Of two readings, the likelier is the
-  // one with the likelier role at the first word where they differ.
+  // Every reading that the grammar allows, likeliest first.
   pub readonly readings: List<Reading> = [[]],
   pub readonly dead_ends: List<DeadEnd> = [],
   // For each word, how many of the words before it he had to retrace.
@@ -20,6 +21,8 @@ pub type Hound {
 }
   claim @readings.size > 0 and @retraces.size == @words.size
   claim every reading in @readings { is_reading_of(reading, @words) }
+  claim every reading in @readings { @words.is_empty() or parser.begins_sentence(reading) }
+  claim is_ranked(@readings, @words)
 
   // He overlooks no reading, so he can't refuse a sentence that the grammar allows.
   claim every reading: Reading {
@@ -29,6 +32,25 @@ pub type Hound {
 // The reading gives each word one of the roles that the vocabulary lists for it.
 pub spec fn is_reading_of(reading: [Role], words: [Word]) -> Bool {
   reading.size == words.size and every at in 0..words.size { words[at].roles.has(reading[at]) }
+}
+
+spec fn is_listed_before(word: Word, role: Role, other: Role) -> Bool {
+  any later in 0..word.roles.size { word.roles[later] == other and word.roles[..later].has(role) }
+}
+
+// Of two readings, the likelier has the likelier role at the first word where they differ.
+pub spec fn is_likelier(reading: [Role], other: [Role], words: [Word]) -> Bool {
+  opaque
+
+  reading.size == words.size and other.size == words.size and any at in 0..words.size {
+    reading[..at] == other[..at] and is_listed_before(words[at], reading[at], other[at])
+  }
+}
+
+pub spec fn is_ranked(readings: [Reading], words: [Word]) -> Bool {
+  every later in 0..readings.size {
+    every earlier in 0..later { is_likelier(readings[earlier], readings[later], words) }
+  }
 }
 
 pub spec fn can_take(reading: [Role], word: Word) -> Bool {
@@ -54,12 +76,14 @@ pub fn Hound.read(edit self, word: Word) -> Bool {
   // He keeps his reading whenever it can take the word, and only then.
   claim if result { before.is_prefix_of(@readings[0]) == can_take(before, word) }
 
-  // The distance grows by the words from the first one whose role has changed.
+  // He retraces the words from the first one whose role has changed.
   claim if result {
-    @distance() == (old self).distance() + words_after_fork(before, @readings[0])
+    @retraces == old @retraces + [words_after_fork(before, @readings[0])]
   }
 
-  readings = all_extensions(@readings, word)
+  claim if result and can_take(before, word) { @retraces == old @retraces + [0] }
+
+  readings = all_extensions(@readings, proof_only(@words), word)
   if readings.is_empty() { return false }
 
   // Any reading of the longer sentence extends one that he already had.
@@ -89,7 +113,11 @@ pub fn Hound.read(edit self, word: Word) -> Bool {
 
 // Returns each way that one of the readings can take a word, in the readings' order and then the
 // roles'.
-fn all_extensions(readings: [Reading], word: Word) -> List<Reading> {
+fn all_extensions(readings: [Reading], words: ProofOnly<List<Word>>, word: Word) -> List<Reading> {
+  proved require is_ranked(readings, words)
+    and every reading in readings { reading.size == words.size }
+  claim is_ranked(result, words + [word])
+  claim every found in result { parser.begins_sentence(found) }
   claim every found in result {
     any reading in readings {
       can_take(reading, word) and any role in word.roles { found == reading + [role] }
@@ -107,12 +135,46 @@ fn all_extensions(readings: [Reading], word: Word) -> List<Reading> {
   }
 
   var longer = List<Reading>()
-  for reading in readings { longer.append(extensions(reading, word)) }
+  for rank, reading in readings {
+    invariant is_ranked(longer, words + [word])
+    invariant every found in longer {
+      any earlier in 0..rank {
+        any role in word.roles { found == readings[earlier] + [role] }
+      }
+    }
+
+    more = extensions(reading, word)
+    prove every later in 0..more.size {
+      every earlier in 0..later { is_likelier(more[earlier], more[later], words + [word]) }
+    } by {
+      last_role_decides(
+        reading,
+        words,
+        more[earlier][reading.size],
+        more[later][reading.size],
+        word,
+      )
+    }
+
+    prove every found in longer {
+      every next in more { is_likelier(found, next, words + [word]) }
+    } by {
+      spec start = found[..words.size]
+      prove is_likelier(start, reading, words)
+      prove found == start + [found[words.size]] and next == reading + [next[words.size]]
+      keeps_order(start, reading, words, found[words.size], next[words.size], word)
+    }
+
+    longer.append(more)
+  }
+
   longer
 }
 
 fn extensions(reading: Reading, word: Word) -> List<Reading> {
   claim result.is_empty() == not can_take(reading, word)
+  claim ends_in_order(result, reading, word)
+  claim every found in result { parser.begins_sentence(found) }
   claim every found in result {
     any role in word.roles { found == reading + [role] }
   }
@@ -122,7 +184,12 @@ fn extensions(reading: Reading, word: Word) -> List<Reading> {
   }
 
   var longer = List<Reading>()
-  for role in word.roles {
+  for at, role in word.roles {
+    invariant ends_in_order(longer, reading, word)
+    invariant every found in longer {
+      found.size > reading.size and word.roles[..at].has(found[reading.size])
+    }
+
     candidate = reading + [role]
     if parser.can_begin(candidate) { longer.push(candidate) }
   }
@@ -144,6 +211,8 @@ pub fn words_after_fork(left: [Role], joined: [Role]) -> Size {
 
 // Forgets the last word. He reads the rest afresh, so an erased word can leave no trace.
 pub fn Hound.forget_word(edit self) {
+  claim @words == (old @words)[..max((old @words).size - 1, 0)]
+
   if @words.is_empty() { return }
   var fresh = Hound.new()
   for word in @words[..@words.size - 1] {
