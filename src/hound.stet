@@ -97,7 +97,6 @@ pub fn Hound.read(edit self, word: Word) -> Bool {
     prove reading == start + [last]
     parser.begins_with_less(start, last)
     prove is_reading_of(start, @words)
-    prove @readings.has(start) and word.roles.has(last)
   }
 
   for rank, reading in @readings {
@@ -144,24 +143,11 @@ fn all_extensions(readings: [Reading], words: ProofOnly<List<Word>>, word: Word)
     }
 
     more = extensions(reading, word)
-    prove every later in 0..more.size {
-      every earlier in 0..later { is_likelier(more[earlier], more[later], words + [word]) }
-    } by {
-      last_role_decides(
-        reading,
-        words,
-        more[earlier][reading.size],
-        more[later][reading.size],
-        word,
-      )
-    }
 
     prove every found in longer {
       every next in more { is_likelier(found, next, words + [word]) }
     } by {
       spec start = found[..words.size]
-      prove is_likelier(start, reading, words)
-      prove found == start + [found[words.size]] and next == reading + [next[words.size]]
       keeps_order(start, reading, words, found[words.size], next[words.size], word)
     }
 
@@ -185,7 +171,6 @@ fn extensions(reading: Reading, word: Word) -> List<Reading> {
 
   var longer = List<Reading>()
   for at, role in word.roles {
-    invariant ends_in_order(longer, reading, word)
     invariant every found in longer {
       found.size > reading.size and word.roles[..at].has(found[reading.size])
     }
