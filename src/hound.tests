@@ -1,3 +1,4 @@
+import random
 import ./model
 import ./vocabulary
 
@@ -41,9 +42,10 @@ test "erasing a word takes back the distance that it earned" {
 
 type Step = erase | any_word(Word) | fitting_word(u8)
 
-test "he agrees with a search of the displayed grammar, whatever was erased" (steps: List<Step>) {
+// Takes the steps with a hound and with the model, and returns the distance that they agree on.
+fn compare_with_model(steps: [Step]) -> Int {
   var hound = Hound.new(), typed = List<List<Text>>(), distances: List<Int> = [0]
-  for step in steps.first_items(30) {
+  for step in steps {
     roles = hound.next_roles()
     fitting = Word.all.filter(word => word.roles.any(role => roles.has(role)))
     word = match step {
@@ -70,4 +72,24 @@ test "he agrees with a search of the displayed grammar, whatever was erased" (st
 
     expect hound.distance() == distances.last()
   }
+
+  hound.distance()
+}
+
+test "he agrees with a search of the displayed grammar, whatever was erased" (steps: List<Step>) {
+  _ = compare_with_model(steps.first_items(30))
+}
+
+// Generated steps seldom get far into a sentence, where the long turns are.
+test "he agrees with that search on long sentences" {
+  tricky: List<Word> = [:the, :that, :old, :barn, :man, :ducks, :fish, :raced, :past, :like]
+  var rng = random.new(1), longest = 0
+  for _ in 0..300 {
+    var steps = List<Step>()
+    for _ in 0..25 { steps.push(:any_word(tricky[rng.below(tricky.size)])) }
+    steps.push(:any_word(:stop))
+    longest = max(longest, compare_with_model(steps))
+  }
+
+  expect longest >= 8
 }

@@ -18,6 +18,20 @@ test "Esc quits, and the terminal is put back" {
   expect Stdout.out.contains("Grammar")
 }
 
+test "a round is won, and the score is printed at the end" {
+  run_as_written()
+  Stdin.after(1s, "the old man the boats.")
+  Stdin.after(2s, "\x1b")
+  Stdin.after(3s, "\x1b")
+  expect main() == 0 and Stdout.out.ends_with("Score 2, with 1 of 10 rounds won.\n")
+}
+
+test "Ctrl-C works from the help too" {
+  run_as_written()
+  Stdin.after(1s, "?\x03")
+  expect main() == 130
+}
+
 test "Ctrl-C isn't a success" {
   run_as_written()
   Stdin.after(1s, "\x03")

@@ -144,3 +144,32 @@ test "the smallest screen still has the whole guide, each tip and the whole help
   session.send_keys("?")
   expect render(edit session, edit state).contains("Press any key")
 }
+
+type Move = word(vocabulary.Word) | solve | typing(Text) | press(tui.Key) | clear | wait
+
+test "whatever is typed, points come only from a finished sentence in its own round" (
+  moves: List<Move>,
+) {
+  set_time_limit(120s)
+  var state = Game.new(), session = ui.Session.new((80, 24))
+  for move in moves.first_items(40) {
+    before = state
+    match move {
+      :word(word) => session.send_keys("{word.spelling()} ")
+      :solve => session.send_keys(state.round().solution)
+      :typing(text) => session.send_event(:paste(text.replace(".", "")))
+      :press(key) => session.send_event(:key(key, :plain))
+      :clear => session.send_keys(ctrl_u)
+      :wait => session.advance(dog.tick)
+    }
+
+    _ = render(edit session, edit state)
+    for index, card in state.cards {
+      if card.best == before.cards[index].best { continue }
+      reader = state.typed().hound
+      expect index == before.round_index and card.best > before.cards[index].best
+      expect card.best == reader.distance() and reader.words.last() == :stop
+      expect card.goal.required.all(word => reader.words.has(word))
+    }
+  }
+}

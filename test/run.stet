@@ -1,6 +1,4 @@
 // Types into the built program, PROGRAM, on a terminal of its own, and checks what it draws.
-//
-// Keep this to starting, a key or two and quitting. Test whole screens with a ui.Session.
 import exec
 import net
 import settings
@@ -29,6 +27,23 @@ fn main() {
   terminal = Exec.stream(child, :input) else panic("it has no terminal")
   var screen = tui.Pane.new(80, 24, 0)
   wait_for(terminal, edit screen, "Grammar")
+  terminal.add("the old man the boats.".bytes)
+  wait_for(terminal, edit screen, "He retraced 2 words. Round won!")
+  terminal.add("\r".bytes)
+  wait_for(terminal, edit screen, "Round 2")
+
+  // No sentence has more readings at once than these words, which have 1,024.
+  half = "raced the complex fish like the complex fish"
+  terminal.add("the complex fish that {half} {half}.".bytes)
+  wait_for(terminal, edit screen, "No score: it needs “houses”.")
+
+  // None is longer than this one, which has 25 words.
+  thing = "the complex fish fish"
+  terminal.add("{thing} that raced {thing} like {thing} raced {thing} like {thing} ".bytes)
+  wait_for(terminal, edit screen, "Next: full stop")
+
+  terminal.add("\x1b".bytes)
+  wait_for(terminal, edit screen, "Press Esc again")
   terminal.add("\x1b".bytes)
 
   // Read to the end, since it can't end while the terminal's buffer is full.
