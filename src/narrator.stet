@@ -74,7 +74,6 @@ fn turn_text(typed: Attempt) -> Text? {
   if retraced == 0 { return none }
   last = words.size - 1
   fork = last - retraced
-  cause = if words[last] is :stop { "The full stop" } else { "“{words[last].name}”" }
   role = typed.hound.current()[fork]
-  "{cause} sends him back {retraced.with_noun("word", "words")}: “{words[fork].name}” is now {role.meaning}."
+  "“{words[last].name}” sends him back {retraced.with_noun("word", "words")}: “{words[fork].name}” is now {role.meaning}."
 }
