@@ -17,3 +17,17 @@
 5. I get one point for each word that he retraces, and no others. Repeating a sentence earns nothing
    more, and a worse try never costs me points.
 6. Every round can be won.
+
+## Other rules that a player would notice
+- Of two readings, the likelier is the one with the likelier role at the first word where they
+  differ.
+- A turn counts the words from the fork up to the word that caused it, but not that word. Trails that
+  he could have tried on the way, and that also fail, add nothing.
+- A word scores again each time that he retraces it. The full stop is a word, and can turn him.
+- The score is the sum of each round's best distance, whether or not that round is won.
+- No rule of the grammar uses itself, so padding can't go on forever: the longest sentence has 25
+  words. Words may be repeated.
+- A word that no reading can take is refused at no cost, and stays to be corrected.
+- Capitals count as small letters. Digits and other marks that aren't keys are ignored.
+- Every round is open from the start, and keeps its own sentence. Hints are free.
+- Nothing is saved. Esc asks twice if there's a score, which is printed on the way out.
