@@ -48,7 +48,7 @@ pub fn Game.handle(edit self, event: Event) -> Bool {
   if @mode is :over { return true }
 
   // Ctrl-C and Ctrl-Z have to reach the terminal's own handling, even from the help.
-  if @mode is :reading_help and event is not :key(_, :ctrl) {
+  if @mode is :reading_help and event is not :key(:char('c' | 'z'), :ctrl) {
     @mode = :playing
     return true
   }

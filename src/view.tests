@@ -100,6 +100,7 @@ test "the dog acts out a turn, and then the screen rests" {
 test "the help explains the roles, and the key that closes it does nothing else" {
   expect screen("the ?").contains("done   a passive participle")
   expect sentence("the ?xo") == "the|o" and screen("the ?x").contains("Grammar")
+  expect sentence("the ?" + each(ctrl_u, ctrl_w, backspace)) == "the|"
 }
 
 test "a hint gives one more word than the player has found" {
