@@ -60,11 +60,12 @@ fn compare_with_model(steps: [Step]) -> Int {
 
     before = model.first_reading(typed, ["Sentence"]) else panic("it was readable")
     expect labels(hound.current()) == before
-    expected = model.first_reading(typed + [labels(word.roles)], ["Sentence"])
+    listed_roles = model.roles_of(word.spelling())
+    expected = model.first_reading(typed + [listed_roles], ["Sentence"])
     expect fitting.has(word) == (expected is not none)
     expect hound.read(word) == (expected is not none)
     if expected is some(reading) {
-      typed.push(labels(word.roles))
+      typed.push(listed_roles)
       distances.push(distances[distances.size - 1] + model.steps_back(before, reading))
       expect labels(hound.current()) == reading
       expect hound.has_read_sentence() == (word is :stop)

@@ -15,6 +15,41 @@ pub const grammar_lines: List<Text> = [
   "Do       = (verb|did) [Thing] [Place]",
 ]
 
+// The word list as it's displayed. view.tests checks these lines too.
+pub const word_lines: List<Text> = [
+  "the  that  noun: horse barn  did: fell",
+  "adj›folk:    old young poor brave",
+  "adj›noun:    complex light giant",
+  "noun›verb:   man dog ship train",
+  "nouns›verbs: boats houses ducks hounds",
+  "verbs›nouns: hunts flies races",
+  "nouns›verb:  police people",
+  "noun›nouns›verb: fish  verb›prep: like",
+  "did›done›adj: raced sailed painted",
+  "prep›adj:    past near",
+]
+
+// Each listed word with the labels of its roles, likeliest first.
+pub const listed_words: Map<Text, List<Text>> = read_word_list()
+
+// A word has the roles in the label before it. One that comes before any label is its own role.
+fn read_word_list() -> Map<Text, List<Text>> {
+  var words = Map<Text, List<Text>>(), labels = List<Text>()
+  for piece in word_lines.join(" ").words() {
+    if piece.strip_suffix(":") is some(ranking) {
+      labels = ranking.replace("›", " ").words().map(label => copy label)
+    } else {
+      words[piece] = if labels.is_empty() { [copy piece] } else { labels }
+    }
+  }
+
+  words
+}
+
+pub fn roles_of(word: Str) -> List<Text> {
+  if word == "." { ["."] } else { listed_words.get(word) else panic("{word} isn't listed") }
+}
+
 // Returns what a name or a bracket can be replaced with, or nothing if `part` is a role.
 fn replacements(part: Str) -> List<Text> {
   if part.starts_with("[") { return [Text()] + alternatives(part[1..part.size - 1]) }

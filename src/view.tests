@@ -28,14 +28,28 @@ fn sentence(typing: Str) -> Text {
   "{typed.hound.words.map(word => word.spelling()).join(" ")}|{typed.draft}"
 }
 
-test "the screen shows the whole grammar" {
-  for line in model.grammar_lines { expect screen().contains(line) }
+// Returns the rows between the guide's heading and the line of keys.
+fn guide_rows(shown: Str) -> List<Text> {
+  rows = shown.lines()
+  heading = rows.find_where(row => row.contains("Grammar")) else return []
+  rows[heading + 1..rows.size - 1].map(row => copy row)
 }
 
-test "the screen shows every word, after its roles in order" {
-  shown = screen()
-  for word in vocabulary.spelled { expect shown.contains(" {word.name}") }
-  expect shown.contains("noun›verb:   man dog ship train")
+const model_guide_rows = List.filled_by(model.grammar_lines.size, row => {
+  " {model.grammar_lines[row].pad_end(41)}{model.word_lines[row]}"
+})
+
+test "the screen shows just the grammar and the word list that the model works from" {
+  expect model.word_lines.size == model.grammar_lines.size
+  expect guide_rows(screen()) == model_guide_rows
+}
+
+test "the hound knows just the listed words, and ranks their roles as they're listed" {
+  known = Map.of(vocabulary.spelled, word => {
+    (copy word.name, word.roles.map(role => copy role.label))
+  })
+
+  expect known == model.listed_words and known.size == 32
 }
 
 test "a space ends a word, and a full stop or Enter ends the sentence" {
@@ -127,15 +141,12 @@ test "a screen of any size shows all of the grammar and the words, or asks for r
   session.send_keys("the fish raced like the old dog train like ")
   shown = render(edit session, edit state)
   expect shown.contains("Grammar") == (columns >= 80 and rows >= 23)
-  if shown.contains("Grammar") {
-    for line in model.grammar_lines { expect shown.contains(line) }
-    for word in vocabulary.spelled { expect shown.contains(" {word.name}") }
-  }
+  if shown.contains("Grammar") { expect guide_rows(shown) == model_guide_rows }
 }
 
 test "the smallest screen still has the whole guide, each tip and the whole help" {
   var state = Game.new(), session = ui.Session.new((min_columns, min_rows))
-  expect render(edit session, edit state).contains(model.grammar_lines[9])
+  expect guide_rows(render(edit session, edit state)) == model_guide_rows
   for round in rounds.all {
     shown = render(edit session, edit state).words().map(word => copy word).join(" ")
     expect shown.contains(round.tip)
