@@ -28,6 +28,8 @@
 - No rule of the grammar uses itself, so padding can't go on forever: the longest sentence has 25
   words. Words may be repeated.
 - A word that no reading can take is refused at no cost, and stays to be corrected.
+- A letter after the full stop starts a new sentence, so the bright words are then those that can
+  start one.
 - Capitals count as small letters. Digits and other marks that aren't keys are ignored.
 - Every round is open from the start, and keeps its own sentence. Hints are free.
 - Nothing is saved. Esc asks twice if there's a score, which is printed on the way out.

@@ -21,7 +21,14 @@ pub fn Attempt.new() -> Attempt {
 
 pub fn Attempt.is_finished(self) -> Bool { @hound.words.last() == :stop }
 
-pub fn Attempt.can_take(self, word: Word) -> Bool { word.roles.any(role => @next_roles.has(role)) }
+fn Attempt.can_take(self, word: Word) -> Bool { word.roles.any(role => @next_roles.has(role)) }
+
+const blank = Attempt.new()
+
+// After the full stop, the next word is the first of a new sentence.
+pub fn Attempt.can_come_next(self, word: Word) -> Bool {
+  if @is_finished() { blank.can_take(word) } else { @can_take(word) }
+}
 
 // A letter after the full stop starts a new sentence.
 pub fn Attempt.type_letter(edit self, letter: Char) {

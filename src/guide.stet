@@ -45,7 +45,7 @@ fn kind_runs(words: [Word], padding: Size, typed: Attempt) -> List<Run> {
   if words.size == 1 and label == words[0].name { runs.clear() }
   for word in words {
     if not runs.is_empty() { runs.push(Run { text: " " }) }
-    is_open = typed.is_finished() or typed.can_take(word)
+    is_open = typed.can_come_next(word)
     runs.push(Run { text: word.name, style: if is_open { palette.strong } else { palette.faint } })
   }
 

@@ -111,6 +111,11 @@ pub fn first_reading(words: [List<Text>], goals: [Text]) -> List<Text>? {
   none
 }
 
+// Returns the likeliest reading of these words, or none if no sentence starts with them.
+pub fn reading(words: [Text]) -> List<Text>? {
+  first_reading(words.map(word => roles_of(word)), ["Sentence"])
+}
+
 // Counts the steps back from the end of one trail until it's on the way to another.
 pub fn steps_back(from: [Text], to: [Text]) -> Int {
   var size = from.size

@@ -1,12 +1,8 @@
 // A Session runs the view with no terminal.
 import ./model
+import ./player { backspace, ctrl_u, ctrl_w, escape }
 import ./rounds
 import ./vocabulary
-
-const backspace = "\x7f"
-const escape = "\x1b"
-const ctrl_u = "\x15"
-const ctrl_w = "\x17"
 
 fn render(edit session: ui.Session, edit state: Game) -> Text {
   session.render((edit provider) => with ui.View = edit provider { show(edit state) }).text()

@@ -1,0 +1,24 @@
+// A player for the tests, who presses keys and sees only the screen.
+import extra/term_ui as ui
+import extra/tui { Frame }
+import ./game { Game }
+import ./view
+
+pub const backspace = "\x7f"
+pub const escape = "\x1b"
+pub const ctrl_u = "\x15"
+pub const ctrl_w = "\x17"
+
+// A Session runs the view with no terminal.
+pub type Player { state: Game, session: ui.Session }
+
+pub fn Player.new() -> Player {
+  Player { state: Game.new(), session: ui.Session.new((80, 24)) }
+}
+
+// Returns what the screen shows after these keys.
+pub fn Player.press(edit self, keys: Str) -> Frame {
+  @session.send_keys(keys)
+  edit state = @state
+  @session.render((edit provider) => with ui.View = edit provider { view.show(edit state) })
+}
