@@ -1,6 +1,6 @@
 import extra/tui { Style }
 import ./model
-import ./player { Player, backspace, ctrl_u, ctrl_w }
+import ./player { Player, after, backspace, ctrl_u, ctrl_w }
 import ./rounds
 
 // Returns the listed words that the guide shows in a style, from left to right and top to bottom.
@@ -13,11 +13,6 @@ fn words_in(frame: Frame, style: Style) -> List<Text> {
 // The styles are written out, so that a slip in the palette shows too.
 fn bright(frame: Frame) -> List<Text> { words_in(frame, Style { bold: true }) }
 fn dim(frame: Frame) -> List<Text> { words_in(frame, Style { dim: true }) }
-
-fn after(keys: Str) -> Frame {
-  var tester = Player.new()
-  tester.press(keys)
-}
 
 test "the words that can come next are bright, and the rest are dim" {
   expect dim(after("")) == ["that", "fell", "like"]

@@ -8,6 +8,8 @@ pub const backspace = "\x7f"
 pub const escape = "\x1b"
 pub const ctrl_u = "\x15"
 pub const ctrl_w = "\x17"
+pub const left = "\x1b[D"
+pub const right = "\x1b[C"
 
 // A Session runs the view with no terminal.
 pub type Player { state: Game, session: ui.Session }
@@ -21,4 +23,10 @@ pub fn Player.press(edit self, keys: Str) -> Frame {
   @session.send_keys(keys)
   edit state = @state
   @session.render((edit provider) => with ui.View = edit provider { view.show(edit state) })
+}
+
+// Returns what the screen shows after these keys, in a new game.
+pub fn after(keys: Str) -> Frame {
+  var tester = Player.new()
+  tester.press(keys)
 }
