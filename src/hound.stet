@@ -29,6 +29,9 @@ pub type Hound {
     if is_reading_of(reading, @words) and parser.begins_sentence(reading) { @readings.has(reading) }
   }
 
+  // His distance comes from his words alone, and not from how he came by them.
+  claim every at in 0..@words.size { is_retrace(@retraces[at], @words[..at], @words[at]) }
+
 // The reading gives each word one of the roles that the vocabulary lists for it.
 pub spec fn is_reading_of(reading: [Role], words: [Word]) -> Bool {
   reading.size == words.size and every at in 0..words.size { words[at].roles.has(reading[at]) }
@@ -53,6 +56,32 @@ pub spec fn is_ranked(readings: [Reading], words: [Word]) -> Bool {
   }
 }
 
+// The grammar allows this reading of the words, and allows none that's likelier.
+pub spec fn is_likeliest(reading: [Role], words: [Word]) -> Bool {
+  opaque
+
+  is_reading_of(reading, words)
+    and (words.is_empty() or parser.begins_sentence(reading))
+    and every other: Reading {
+      if is_reading_of(other, words) and parser.begins_sentence(other) {
+        other == reading or is_likelier(reading, other, words)
+      }
+    }
+}
+
+// When `word` follows `words`, the likeliest reading changes from `count` words back.
+pub spec fn is_retrace(count: Int, words: [Word], word: Word) -> Bool {
+  opaque
+
+  any before: Reading {
+    any after: Reading {
+      is_likeliest(before, words)
+        and is_likeliest(after, words + [word])
+        and count == words_after_fork(before, after)
+    }
+  }
+}
+
 pub spec fn can_take(reading: [Role], word: Word) -> Bool {
   any role in word.roles { parser.begins_sentence(reading + [role]) }
 }
@@ -60,10 +89,18 @@ pub spec fn can_take(reading: [Role], word: Word) -> Bool {
 pub fn Hound.new() -> Hound { Hound {} }
 
 // The reading that he's following.
-pub fn Hound.current(self) -> [Role] { @readings[0] }
+pub fn Hound.current(self) -> [Role] {
+  claim is_likeliest(result, @words)
+
+  @readings[0]
+}
 
 // The number of words that he has retraced in all.
-pub fn Hound.distance(self) -> Int { @retraces.sum() }
+pub fn Hound.distance(self) -> Int {
+  claim result == @retraces.sum()
+
+  @retraces.sum()
+}
 
 pub fn Hound.has_read_sentence(self) -> Bool { parser.is_sentence(@current()) }
 
@@ -104,6 +141,9 @@ pub fn Hound.read(edit self, word: Word) -> Bool {
     @dead_ends.push(DeadEnd { reading, was_followed: rank == 0 })
   }
 
+  prove is_likeliest(@readings[0], @words)
+  prove is_likeliest(readings[0], @words + [word])
+  prove is_retrace(words_after_fork(@readings[0], readings[0]), @words, word)
   @retraces.push(words_after_fork(@readings[0], readings[0]))
   @words.push(word)
   @readings = readings
@@ -196,7 +236,11 @@ pub fn words_after_fork(left: [Role], joined: [Role]) -> Size {
 
 // Forgets the last word. He reads the rest afresh, so an erased word can leave no trace.
 pub fn Hound.forget_word(edit self) {
-  claim @words == (old @words)[..max((old @words).size - 1, 0)]
+  spec kept = max((old @words).size - 1, 0)
+  claim @words == (old @words)[..kept]
+
+  // It takes back the distance that the word earned, and no more.
+  claim @retraces == (old @retraces)[..kept]
 
   if @words.is_empty() { return }
   var fresh = Hound.new()
@@ -204,7 +248,19 @@ pub fn Hound.forget_word(edit self) {
     if not fresh.read(word) { panic("he has read these words before") }
   }
 
+  proof same_start_same_retraces(fresh, self)
   self = fresh
+}
+
+// Two hounds who have read the same words have the same readings, in the same order, and have
+// retraced the same distance at each word.
+pub proof fn same_words_same_trail(one: Hound, other: Hound) {
+  require one.words == other.words
+  claim one.readings == other.readings
+  claim one.retraces == other.retraces
+
+  same_start_same_retraces(one, other)
+  one_ranking(one.readings, other.readings, one.words)
 }
 
 // Returns the roles that some reading can take next.

@@ -74,6 +74,8 @@ fn compare_with_model(steps: [Step]) -> Int {
     expect hound.distance() == distances.last()
   }
 
+  // No claim covers his dead ends, which mustn't keep a trace of an erased or refused word either.
+  expect hound == after(hound.words.map(word => word.spelling()).join(" "))
   hound.distance()
 }
 

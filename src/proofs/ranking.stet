@@ -1,4 +1,4 @@
-// Lemmas for the proof that the hound's readings stay in order.
+// Lemmas for the proof that the hound's readings stay in order, and that his words decide them.
 part of hound
 
 // Whatever roles the next word takes, two readings keep their order.
@@ -22,5 +22,88 @@ spec fn ends_in_order(readings: [Reading], start: [Role], word: Word) -> Bool {
         and readings[later].size > start.size
         and is_listed_before(word, readings[earlier][start.size], readings[later][start.size])
     }
+  }
+}
+
+// No word lists a role twice, so no two roles can each come before the other.
+proof fn listed_one_way(word: Word, role: Role, other: Role) {
+  claim not (is_listed_before(word, role, other) and is_listed_before(word, other, role)) by {
+    cases word
+  }
+}
+
+proof fn likelier_one_way(reading: [Role], other: [Role], words: [Word]) {
+  claim not (is_likelier(reading, other, words) and is_likelier(other, reading, words))
+
+  if reading.size == words.size and other.size == words.size {
+    prove every at in 0..words.size {
+      not (is_listed_before(words[at], reading[at], other[at])
+        and is_listed_before(words[at], other[at], reading[at]))
+    } by {
+      listed_one_way(words[at], reading[at], other[at])
+    }
+
+    prove every at in 0..words.size {
+      if is_listed_before(words[at], reading[at], other[at]) { reading[at] != other[at] }
+    }
+
+    prove every at in 0..words.size {
+      if is_listed_before(words[at], other[at], reading[at]) { reading[at] != other[at] }
+    }
+  }
+}
+
+proof fn one_likeliest(reading: Reading, other: Reading, words: [Word]) {
+  claim if is_likeliest(reading, words) and is_likeliest(other, words) { reading == other }
+
+  likelier_one_way(reading, other, words)
+}
+
+proof fn one_retrace(count: Int, other: Int, words: [Word], word: Word) {
+  require is_retrace(count, words, word) and is_retrace(other, words, word)
+  claim count == other
+
+  prove every reading: Reading {
+    every rival: Reading {
+      if is_likeliest(reading, words) and is_likeliest(rival, words) { reading == rival }
+    }
+  } by {
+    one_likeliest(reading, rival, words)
+  }
+
+  prove every reading: Reading {
+    every rival: Reading {
+      if is_likeliest(reading, words + [word]) and is_likeliest(rival, words + [word]) {
+        reading == rival
+      }
+    }
+  } by {
+    one_likeliest(reading, rival, words + [word])
+  }
+}
+
+proof fn same_start_same_retraces(short: Hound, long: Hound) {
+  require short.words.is_prefix_of(long.words)
+  claim short.retraces == long.retraces[..short.words.size]
+
+  prove every at in 0..short.words.size { short.retraces[at] == long.retraces[at] } by {
+    prove short.words[..at] == long.words[..at]
+    one_retrace(short.retraces[at], long.retraces[at], long.words[..at], long.words[at])
+  }
+}
+
+// The same readings can be ranked in only one way.
+proof fn one_ranking(some_readings: [Reading], others: [Reading], words: [Word]) {
+  require is_ranked(some_readings, words) and is_ranked(others, words)
+  require every reading in some_readings { others.has(reading) }
+  require every reading in others { some_readings.has(reading) }
+  claim some_readings == others
+  decreases some_readings.size
+
+  if some_readings.size > 0 and others.size > 0 {
+    likelier_one_way(some_readings[0], others[0], words)
+    likelier_one_way(others[0], others[0], words)
+    prove some_readings[0] == others[0]
+    one_ranking(some_readings[1..], others[1..], words)
   }
 }
