@@ -37,6 +37,15 @@ pub spec fn is_reading_of(reading: [Role], words: [Word]) -> Bool {
   reading.size == words.size and every at in 0..words.size { words[at].roles.has(reading[at]) }
 }
 
+// The grammar reads all of these words, in one reading or another.
+pub spec fn is_allowed(sentence: [Word]) -> Bool {
+  opaque
+
+  any reading: Reading {
+    is_reading_of(reading, sentence) and parser.matches(grammar.sentence, reading, 0, sentence.size)
+  }
+}
+
 spec fn is_listed_before(word: Word, role: Role, other: Role) -> Bool {
   any later in 0..word.roles.size { word.roles[later] == other and word.roles[..later].has(role) }
 }
@@ -110,6 +119,11 @@ pub fn Hound.read(edit self, word: Word) -> Bool {
   claim result == any reading in old @readings { can_take(reading, word) }
   claim if result { @words == old @words + [word] } else { identical(self, old self) }
 
+  // He refuses no word of a sentence that the grammar allows, however it goes on.
+  claim every sentence: List<Word> {
+    if is_allowed(sentence) and (old @words + [word]).is_prefix_of(sentence) { result }
+  }
+
   // He keeps his reading whenever it can take the word, and only then.
   claim if result { before.is_prefix_of(@readings[0]) == can_take(before, word) }
 
@@ -119,6 +133,14 @@ pub fn Hound.read(edit self, word: Word) -> Bool {
   }
 
   claim if result and can_take(before, word) { @retraces == old @retraces + [0] }
+
+  prove every sentence: List<Word> {
+    if is_allowed(sentence) and (@words + [word]).is_prefix_of(sentence) {
+      any reading in @readings { can_take(reading, word) }
+    }
+  } by {
+    can_follow(self, word, sentence)
+  }
 
   readings = all_extensions(@readings, proof_only(@words), word)
   if readings.is_empty() { return false }

@@ -53,6 +53,18 @@ pub proof fn begins_with_less(roles: [Role], last: Role) {
   }
 }
 
+pub proof fn begins_with_any_less(roles: [Role], size: Int) {
+  require begins_sentence(roles) and 0 <= size <= roles.size
+  claim begins_sentence(roles[..size])
+  decreases roles.size - size
+
+  if size < roles.size {
+    begins_with_any_less(roles, size + 1)
+    prove roles[..size + 1] == roles[..size] + [roles[size]]
+    begins_with_less(roles[..size], roles[size])
+  }
+}
+
 // Returns each position where `pattern` can end, if it begins at `from`.
 fn ends(pattern: Pattern, roles: [Role], from: Int) -> Set<Int> {
   claim every to: Int { result.has(to) == matches(pattern, roles, from, to) }

@@ -25,6 +25,9 @@ test "the parser agrees with the displayed grammar, for every role at every poin
       rests = model.remainders(roles.map(each_role => copy each_role.label))
       expect can_begin(roles) == not rests.is_empty()
       expect is_sentence(roles) == rests.has("")
+
+      // The game takes a full stop to end a sentence, whichever reading the hound is on.
+      expect is_sentence(roles) == (can_begin(roles) and role is :stop)
       if not rests.is_empty() and seen.add(rests) { waiting.push(roles) }
     }
   }

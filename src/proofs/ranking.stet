@@ -107,3 +107,24 @@ proof fn one_ranking(some_readings: [Reading], others: [Reading], words: [Word])
     one_ranking(some_readings[1..], others[1..], words)
   }
 }
+
+// The start of a whole sentence's reading is one of his, and can take the next word.
+proof fn can_follow(reader: Hound, word: Word, sentence: List<Word>) {
+  require is_allowed(sentence) and (reader.words + [word]).is_prefix_of(sentence)
+  claim any reading in reader.readings { can_take(reading, word) }
+
+  size = reader.words.size
+  prove every whole: Reading {
+    if is_reading_of(whole, sentence)
+        and parser.matches(grammar.sentence, whole, 0, sentence.size) {
+      reader.readings.has(whole[..size]) and can_take(whole[..size], word)
+    }
+  } by {
+    prove parser.begins_sentence(whole)
+    parser.begins_with_any_less(whole, size)
+    parser.begins_with_any_less(whole, size + 1)
+    prove whole[..size + 1] == whole[..size] + [whole[size]]
+    prove sentence[size] == word
+    prove is_reading_of(whole[..size], reader.words)
+  }
+}
