@@ -13,21 +13,25 @@ pub type Attempt {
   // These are kept because the screen asks for them many times for each key.
   pub readonly next_roles: List<Role>,
 }
+  claim every role: Role { @next_roles.has(role) == @hound.can_go_on(role) }
 
-pub fn Attempt.new() -> Attempt {
-  fresh = Hound.new()
-  Attempt { next_roles: fresh.next_roles(), hound: fresh }
+pub fn Attempt.new() -> Attempt { Attempt.after(Hound.new(), "") }
+
+fn Attempt.after(take reader: Hound, draft: Str) -> Attempt {
+  Attempt { next_roles: reader.next_roles(), hound: reader, draft }
 }
 
 pub fn Attempt.is_finished(self) -> Bool { @hound.words.last() == :stop }
 
-fn Attempt.can_take(self, word: Word) -> Bool { word.roles.any(role => @next_roles.has(role)) }
-
-const blank = Attempt.new()
+const opening_roles = Hound.new().next_roles()
 
 // After the full stop, the next word is the first of a new sentence.
 pub fn Attempt.can_come_next(self, word: Word) -> Bool {
-  if @is_finished() { blank.can_take(word) } else { @can_take(word) }
+  // A word is offered just when the hound would read it.
+  claim if not @is_finished() { result == @hound.would_read(word) }
+
+  roles = if @is_finished() { opening_roles[..] } else { @next_roles[..] }
+  word.roles.any(role => roles.has(role))
 }
 
 // A letter after the full stop starts a new sentence.
@@ -49,20 +53,14 @@ pub fn Attempt.end_sentence(edit self) {
 }
 
 fn Attempt.offer(edit self, word: Word) {
-  if @hound.read(word) { @reset_draft("") } else { @refusal = :no_trail(word) }
-}
-
-fn Attempt.reset_draft(edit self, draft: Str) {
-  @draft = draft
-  @refusal = none
-  @next_roles = @hound.next_roles()
+  if @hound.read(word) { self = Attempt.after(@hound, "") } else { @refusal = :no_trail(word) }
 }
 
 // Returns the word that the draft is the start of, and prefers one that can come next.
 pub fn Attempt.suggestion(self) -> Word? {
   if @draft.is_empty() { return none }
   words = vocabulary.spelled.filter(word => word.name.starts_with(@draft))
-  words.first_where(word => @can_take(word)) else words.first()
+  words.first_where(word => @can_come_next(word)) else words.first()
 }
 
 pub fn Attempt.accept_suggestion(edit self) {
@@ -77,10 +75,10 @@ pub fn Attempt.erase_letter(edit self) {
   last = @hound.words.last() else return
   draft = if last is :stop { "" } else { last.name }
   @hound.forget_word()
-  @reset_draft(draft)
+  self = Attempt.after(@hound, draft)
 }
 
 pub fn Attempt.erase_word(edit self) {
   if @draft.is_empty() { @hound.forget_word() }
-  @reset_draft("")
+  self = Attempt.after(@hound, "")
 }

@@ -95,6 +95,10 @@ pub spec fn can_take(reading: [Role], word: Word) -> Bool {
   any role in word.roles { parser.begins_sentence(reading + [role]) }
 }
 
+pub spec fn Hound.would_read(self, word: Word) -> Bool {
+  any reading in @readings { can_take(reading, word) }
+}
+
 pub fn Hound.new() -> Hound { Hound {} }
 
 // The reading that he's following.
@@ -116,7 +120,7 @@ pub fn Hound.has_read_sentence(self) -> Bool { parser.is_sentence(@current()) }
 // Returns false, and stays as he was, if no reading can take the word.
 pub fn Hound.read(edit self, word: Word) -> Bool {
   spec before = (old @readings)[0]
-  claim result == any reading in old @readings { can_take(reading, word) }
+  claim result == (old self).would_read(word)
   claim if result { @words == old @words + [word] } else { identical(self, old self) }
 
   // He refuses no word of a sentence that the grammar allows, however it goes on.
@@ -285,7 +289,13 @@ pub proof fn same_words_same_trail(one: Hound, other: Hound) {
   one_ranking(one.readings, other.readings, one.words)
 }
 
+pub spec fn Hound.can_go_on(self, role: Role) -> Bool {
+  any reading in @readings { parser.begins_sentence(reading + [role]) }
+}
+
 // Returns the roles that some reading can take next.
 pub fn Hound.next_roles(self) -> List<Role> {
+  claim every role: Role { result.has(role) == @can_go_on(role) }
+
   Role.all.filter(role => @readings.any(reading => parser.can_begin(reading + [role])))
 }
