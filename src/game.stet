@@ -17,8 +17,32 @@ pub type Game {
   pub readonly dog: Dog,
   attempts: List<Attempt>,
 }
+  claim @cards.size == rounds.all.size and @attempts.size == @cards.size
+  claim @round_index < @cards.size
+
+  // Each round is scored by its own goal.
+  claim every index, card in @cards { card.goal == rounds.all[index].goal }
+
+  // Nothing changes the score or the sentence of a round that wasn't on the screen.
+  claim every method {
+    every index in 0..@cards.size {
+      if index != old @round_index {
+        @cards[index] == (old @cards)[index] and @attempts[index] == (old @attempts)[index]
+      }
+    }
+  }
+
+  // Nothing takes points away, or a win.
+  claim every method {
+    every index in 0..@cards.size {
+      @cards[index].best >= (old @cards)[index].best
+        and if (old @cards)[index].is_won() { @cards[index].is_won() }
+    }
+  }
 
 pub fn Game.new() -> Game {
+  claim every card in result.cards { card.best == 0 }
+
   Game {
     cards: rounds.all.map(round => Card.new(round.goal)),
     dog: Dog.at_end(Hound.new()),
@@ -35,7 +59,16 @@ pub fn Game.rounds_won(self) -> Size { @cards.count(card => card.is_won()) }
 
 // Returns the first round that isn't won yet, going on from this one and wrapping around.
 pub fn Game.next_unwon_round(self) -> Size? {
-  for step in 1..=@cards.size {
+  claim (result is none) == every card in @cards { card.is_won() }
+  claim if result is some(index) { index < @cards.size and not @cards[index].is_won() }
+
+  for step in 1..@cards.size + 1 {
+    invariant every at, card in @cards {
+      if @round_index < at < @round_index + step or at + @cards.size < @round_index + step {
+        card.is_won()
+      }
+    }
+
     index = (@round_index + step) % @cards.size
     if not @cards[index].is_won() { return index }
   }
@@ -43,8 +76,25 @@ pub fn Game.next_unwon_round(self) -> Size? {
   none
 }
 
+// This key ends the sentence on the screen, if the hound can take a full stop there.
+pub spec fn Game.is_full_stop(self, event: Event) -> Bool {
+  @mode is not :reading_help | :over and match event {
+    :key(:char('.'), :plain | :shift) => true
+    :key(:enter, :plain) => not @typed().is_finished()
+    else => false
+  }
+}
+
 // Returns false for an event that the game has no use for.
 pub fn Game.handle(edit self, event: Event) -> Bool {
+  // A full stop scores the sentence that's then on the screen, if it qualifies. No other key
+  // scores.
+  claim if (old self).is_full_stop(event) {
+    @round_index == old @round_index and score.is_scored((old self).card(), @card(), @typed().hound)
+  } else {
+    event is :paste(_) or @cards == old @cards
+  }
+
   if @mode is :over { return true }
 
   // Ctrl-C and Ctrl-Z have to reach the terminal's own handling, even from the help.

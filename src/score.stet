@@ -17,15 +17,33 @@ pub spec fn qualifies(goal: Goal, reader: Hound) -> Bool {
     and every word in goal.required { reader.words.has(word) }
 }
 
+// A tie doesn't beat the distance.
+pub spec fn wins(goal: Goal, reader: Hound) -> Bool {
+  qualifies(goal, reader) and reader.retraces.sum() > goal.to_beat
+}
+
 // One round's goal, and the longest distance of any sentence that has qualified for it.
 pub type Card { pub readonly goal: Goal, pub readonly best: Int = 0 }
+  // A best never comes from anywhere but a sentence that qualifies.
+  claim @best == 0
+    or any reader: Hound { qualifies(@goal, reader) and reader.retraces.sum() == @best }
 
-pub fn Card.new(goal: Goal) -> Card { Card { goal } }
+pub fn Card.new(goal: Goal) -> Card {
+  claim result.goal == goal and result.best == 0 and not result.is_won()
+
+  Card { goal }
+}
+
+// The card goes from `before` to `after` when this hound's sentence is ended.
+pub spec fn is_scored(before: Card, after: Card, reader: Hound) -> Bool {
+  earned = if qualifies(before.goal, reader) { reader.retraces.sum() } else { before.best }
+  after.best == max(before.best, earned)
+    and after.is_won() == (before.is_won() or wins(before.goal, reader))
+}
 
 pub fn Card.record(edit self, reader: Hound) {
   claim @goal == old @goal
-  claim @best
-    == if qualifies(@goal, reader) { max(old @best, reader.retraces.sum()) } else { old @best }
+  claim is_scored(old self, self, reader)
 
   // No try costs points, and none earns any unless he really doubled back.
   claim @best >= old @best
@@ -36,4 +54,10 @@ pub fn Card.record(edit self, reader: Hound) {
   }
 }
 
-pub fn Card.is_won(self) -> Bool { @best > @goal.to_beat }
+pub fn Card.is_won(self) -> Bool {
+  claim if result {
+    any reader: Hound { wins(@goal, reader) }
+  }
+
+  @best > @goal.to_beat
+}
