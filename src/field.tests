@@ -1,6 +1,9 @@
+import ./model
+import ./rounds
+
 // Draws the field with `rows` rows for the trails.
-fn drawn(text: Str, rows: Int) -> Text {
-  var state = Game.new(), frame = Frame.new((80, dog.height + 1 + rows))
+fn drawn(text: Str, rows: Int, width: Int = 80) -> Text {
+  var state = Game.new(), frame = Frame.new((width, dog.height + 1 + rows))
   expect state.handle(:paste("{text} "))
   while state.dog.is_running(state.typed().hound) { state.move_dog() }
   draw(edit frame, state)
@@ -37,4 +40,96 @@ test "a long sentence scrolls, and its start moves to the top row" {
 test "each word shows the points that it has earned" {
   shown = drawn("the fish raced past the old ducks man the", 8)
   expect shown.contains("+1     +2     +2    +2   +2    +2     +1 ")
+}
+
+test "a fork with three branches joins them all" {
+  expect drawn("ducks that fell fish", 3).lines().last_items(3) == [
+    "  ━nouns━━that━━did━━┬noun━━●",
+    "                     ├nouns─○",
+    "                     └verb──○",
+  ]
+}
+
+// Returns each run of letters, digits and full stops in a row, after the column where it starts.
+fn labels_in(row: Str) -> List<(Int, Text)> {
+  var labels = List<(Int, Text)>(), column = 0
+  for run in row.char_list().chunks_by(char => is_in_label(char)) {
+    if is_in_label(run[0]) { labels.push((column, run.map(char => "{char}").join(""))) }
+    column += run.size
+  }
+
+  labels
+}
+
+fn is_in_label(char: Char) -> Bool { char is 'a'..='z' | '0'..='9' | '.' }
+
+// Reads the tree back as one line for each trail, such as "the adj noun ┄×". A trail has the labels
+// of the row above it, up to the column where its own begin.
+fn trails_in(shown: Str) -> List<Text> {
+  var found = List<Text>(), path = List<(Int, Text)>()
+  for row in shown.lines()[dog.height + 1..] {
+    own = labels_in(row)
+    (start, _) = own.first() else continue
+    path = path.filter(label => label.0 < start) + own
+    mark = ["━●", "─○", "┄×", "─×"].first_where(end => row.ends_with(end)) else "none"
+    found.push("{path.map(label => label.1).join(" ")} {mark}")
+  }
+
+  found
+}
+
+// The same lines from the model, with the marks that the help explains.
+fn model_trails(words: [Text]) -> List<Text> {
+  var found = List<Text>()
+  for size in 1..=words.size {
+    is_open = size == words.size
+    longer = model.all_readings(words.first_items(size + 1), ["Sentence"])
+    for rank, reading in model.all_readings(words[..size], ["Sentence"]) {
+      if not is_open and longer.any(other => other.starts_with(reading)) { continue }
+      marks = if is_open { ["━●", "─○"] } else { ["┄×", "─×"] }
+      found.push("{reading.join(" ")} {marks[min(rank, 1)]}")
+    }
+  }
+
+  found
+}
+
+fn solution_words(round: rounds.Round) -> List<Text> {
+  round.solution.replace(".", " .").words().map(word => copy word)
+}
+
+test "after each word of each solution, the tree has just the model's trails" {
+  solution = solution_words(each(rounds.all))
+  for size in 1..=solution.size {
+    words = solution[..size]
+    expected = model_trails(words)
+    expect trails_in(drawn(words.join(" "), expected.size, width: 120)).sorted()
+      == expected.sorted()
+
+    // With one row short, a trail that he's on or has been on is never the one to go.
+    if expected.size == 1 { continue }
+    shown = drawn(words.join(" "), expected.size - 1, width: 120)
+    expect shown.contains("+1 more") and shown.count("●") == 1
+    if expected.any(trail => trail.ends_with("○") or trail.ends_with("─×")) {
+      expect shown.count("┄×") == expected.count(trail => trail.ends_with("┄×"))
+    }
+  }
+}
+
+test "in each solution, a word is marked with the times that the model retraces it" {
+  words = solution_words(each(rounds.all))
+  var times = List.filled(words.size, 0)
+  for size in 1..words.size {
+    before = model.reading(words[..size]) else panic("a solution is readable")
+    after = model.reading(words[..size + 1]) else panic("a solution is readable")
+    for at in size - model.steps_back(before, after)..size { times[at] += 1 }
+  }
+
+  rows = drawn(words.join(" "), 1, width: 120).lines()
+  points = labels_in(rows[dog.height - 1].replace("+", " "))
+  marked = labels_in(rows[dog.height]).map(((column, _)) => {
+    points.first_where(label => label.0 == column + 1)?.1.to_int() else 0
+  })
+
+  expect marked == times
 }

@@ -116,6 +116,15 @@ pub fn reading(words: [Text]) -> List<Text>? {
   first_reading(words.map(word => roles_of(word)), ["Sentence"])
 }
 
+// Returns every reading of these words, likeliest first.
+pub fn all_readings(words: [Text], goals: [Text]) -> List<List<Text>> {
+  if goals.is_empty() { return [] }
+  word = words.first() else return [List<Text>()]
+  roles_of(word).flat_map(label => {
+    all_readings(words[1..], after(goals, label)).map(rest => [label] + rest)
+  })
+}
+
 // Counts the steps back from the end of one trail until it's on the way to another.
 pub fn steps_back(from: [Text], to: [Text]) -> Int {
   var size = from.size
