@@ -35,15 +35,15 @@ pub fn show(edit state: Game) {
     } else if state.mode is :reading_help {
       ui.canvas((edit frame) => help.draw(edit frame))
     } else {
-      show_round(state)
+      show_round(state, columns)
     }
   })
 }
 
-fn show_round(state: Game) {
+fn show_round(state: Game, columns: Int) {
   ui.canvas(height: :fixed(scoreboard.height), (edit frame) => scoreboard.draw(edit frame, state))
   ui.canvas((edit frame) => field.draw(edit frame, state))
-  line([narrator.remark(state)])
+  for row in tui.wrap([narrator.remark(state)], columns - 1) { line(row) }
   ui.canvas(height: :fixed(guide.height), (edit frame) => guide.draw(edit frame, state.typed()))
   line(key_runs())
 }

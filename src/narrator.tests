@@ -1,0 +1,30 @@
+import ./grammar { Role }
+import ./model
+import ./player { after }
+import ./rounds
+
+// Returns all that's on the screen after these keys, with one space between words.
+fn said(keys: Str) -> Text { after(keys).text().words().map(word => copy word).join(" ") }
+
+// The roles that the model can read after these words.
+fn model_choices(text: Str) -> Text {
+  words = text.words().map(word => model.roles_of(word))
+  labels = Role.all.map(role => copy role.label)
+  fitting = labels.filter(label => model.first_reading(words + [[label]], ["Sentence"]) is not none)
+  fitting.join(", ").replace(".", "full stop")
+}
+
+test "after each word of each solution, he lists just the roles that the model can read next" {
+  var text = ""
+  for word in each(rounds.all).solution.trim_suffix(".").words() {
+    text.add("{word} ")
+    shown = said(text)
+    expect shown.contains("sends him back") or shown.contains("Next: {model_choices(text)} ─")
+  }
+}
+
+test "a refusal that's too long for one row still lists every role" {
+  expect said("the fish raced that ").contains(
+    "No trail takes “that”. Next: the, adj, noun, nouns, verb, verbs, did, prep, full stop ─ Grammar"
+  )
+}
