@@ -23,6 +23,12 @@ test "he runs back to the fork, and then on to the end" {
   expect turning_points(after([:the, :old, :man, :the, :boats])) == [17, 5, 29]
 }
 
+test "he runs the whole of a long turn, and each turn of several" {
+  expect turning_points(after([:the, :horse, :raced, :past, :the, :barn, :fell])) == [36, 12, 42]
+  expect turning_points(after([:the, :complex, :houses, :the, :young, :stop]))
+    == [22, 5, 34, 27, 37]
+}
+
 test "he never turns on a sentence that he read rightly" {
   expect turning_points(after([:the, :horse, :fell, :stop])) == [21]
 }

@@ -133,3 +133,15 @@ test "in each solution, a word is marked with the times that the model retraces 
 
   expect marked == times
 }
+
+test "the dog sleeps only once every round is won" {
+  var state = Game.new()
+  for index, round in rounds.all {
+    var frame = Frame.new((80, 8))
+    expect state.handle(:paste(round.solution))
+    while state.dog.is_running(state.typed().hound) { state.move_dog() }
+    draw(edit frame, state)
+    expect frame.text().contains("z Z") == (index == rounds.all.size - 1)
+    expect state.handle(:key(:right, :plain))
+  }
+}

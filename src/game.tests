@@ -68,3 +68,24 @@ test "Enter skips the rounds that are won" {
   state.press(:enter)
   expect state.round_index == 2
 }
+
+test "Esc asks again for a score in any round, and no key undoes quitting" {
+  var state = after("the old man the boats.")
+  state.press(:right)
+  state.press(:escape)
+  expect state.mode is :leaving
+  state.press(:escape)
+  state.type_text(rounds.all[1].solution)
+  expect state.mode is :over and state.total_score() == 2
+}
+
+test "the dog is at the end of the sentence after an erasure or a change of round" {
+  var state = after("the old man the ")
+  while state.dog.is_running(state.typed().hound) { state.move_dog() }
+  expect state.handle(:key(:char('h'), :ctrl))  // Some terminals send Ctrl-H for Backspace.
+  expect state.typed().draft == "the" and state.dog.position == 17
+  state.press(:right)
+  expect state.dog.position == 0
+  state.press(:left)
+  expect state.dog.position == 17
+}
