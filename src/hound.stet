@@ -201,6 +201,7 @@ fn all_extensions(readings: [Reading], words: ProofOnly<List<Word>>, word: Word)
 
   var longer = List<Reading>()
   for rank, reading in readings {
+    // The list stays in order, since all that's in it so far extends a likelier reading.
     invariant is_ranked(longer, words + [word])
     invariant every found in longer {
       any earlier in 0..rank {

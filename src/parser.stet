@@ -60,7 +60,6 @@ pub proof fn begins_with_any_less(roles: [Role], size: Int) {
 
   if size < roles.size {
     begins_with_any_less(roles, size + 1)
-    prove roles[..size + 1] == roles[..size] + [roles[size]]
     begins_with_less(roles[..size], roles[size])
   }
 }

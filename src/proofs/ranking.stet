@@ -25,32 +25,9 @@ spec fn ends_in_order(readings: [Reading], start: [Role], word: Word) -> Bool {
   }
 }
 
-// No word lists a role twice, so no two roles can each come before the other.
-proof fn listed_one_way(word: Word, role: Role, other: Role) {
-  claim not (is_listed_before(word, role, other) and is_listed_before(word, other, role)) by {
-    cases word
-  }
-}
-
+// No word lists a role twice, so two readings can't each be likelier than the other.
 proof fn likelier_one_way(reading: [Role], other: [Role], words: [Word]) {
   claim not (is_likelier(reading, other, words) and is_likelier(other, reading, words))
-
-  if reading.size == words.size and other.size == words.size {
-    prove every at in 0..words.size {
-      not (is_listed_before(words[at], reading[at], other[at])
-        and is_listed_before(words[at], other[at], reading[at]))
-    } by {
-      listed_one_way(words[at], reading[at], other[at])
-    }
-
-    prove every at in 0..words.size {
-      if is_listed_before(words[at], reading[at], other[at]) { reading[at] != other[at] }
-    }
-
-    prove every at in 0..words.size {
-      if is_listed_before(words[at], other[at], reading[at]) { reading[at] != other[at] }
-    }
-  }
 }
 
 proof fn one_likeliest(reading: Reading, other: Reading, words: [Word]) {
@@ -87,7 +64,6 @@ proof fn same_start_same_retraces(short: Hound, long: Hound) {
   claim short.retraces == long.retraces[..short.words.size]
 
   prove every at in 0..short.words.size { short.retraces[at] == long.retraces[at] } by {
-    prove short.words[..at] == long.words[..at]
     one_retrace(short.retraces[at], long.retraces[at], long.words[..at], long.words[at])
   }
 }
@@ -102,8 +78,6 @@ proof fn one_ranking(some_readings: [Reading], others: [Reading], words: [Word])
 
   if some_readings.size > 0 and others.size > 0 {
     likelier_one_way(some_readings[0], others[0], words)
-    likelier_one_way(others[0], others[0], words)
-    prove some_readings[0] == others[0]
     one_ranking(some_readings[1..], others[1..], words)
   }
 }
@@ -120,7 +94,6 @@ proof fn can_follow(reader: Hound, word: Word, sentence: List<Word>) {
       reader.readings.has(whole[..size]) and can_take(whole[..size], word)
     }
   } by {
-    prove parser.begins_sentence(whole)
     parser.begins_with_any_less(whole, size)
     parser.begins_with_any_less(whole, size + 1)
     prove whole[..size + 1] == whole[..size] + [whole[size]]
