@@ -59,6 +59,17 @@ test "a sentence stays with its round, and doesn't score in another" {
   expect state.cards[0].best == 2 and state.total_score() == 2
 }
 
+test "a paste scores as typing would" {
+  text = each(
+    "the old man the boats.the old boats fell.",
+    "the old man the ducks.",
+    "the old like boats.",
+  )
+  var pasted = Game.new()
+  expect pasted.handle(:paste(text))
+  expect pasted.cards == after(text).cards and pasted.typed() == after(text).typed()
+}
+
 test "Enter skips the rounds that are won" {
   var state = Game.new()
   state.press(:right)
