@@ -33,25 +33,49 @@ bright.
 | Esc | Quits |
 
 ## What's proved
-- A sentence raises a round's score only if the grammar reads all of it and it has the required
-  words. The round then keeps the larger of its old score and the number of words retraced.
-- The hound holds just the readings that the grammar allows, ranked by the order of each word's
-  roles, whatever was typed or erased before. He follows the first.
-- He refuses a word only if none of those readings can take it.
+The hound:
+- He holds just the readings that the grammar allows, ranked by the order of each word's roles, and
+  follows the first.
+- He refuses a word only if none of those readings can take it. So he refuses no word of a sentence
+  that the grammar allows.
 - He keeps his reading, and retraces nothing, whenever it can take the next word. Otherwise he
   retraces exactly the words from the first one whose role changes.
+- The same words always get the same readings, in the same order, and the same distance at each
+  word, whatever was typed or erased before. Erasing a word takes back just the distance that it
+  added.
+- Until the full stop, the words that the game offers next are just those that he would read.
+
+The score:
+- Every round starts at 0, and its best only ever comes from a sentence that the grammar reads
+  completely and that has that round's required words.
+- When a full stop or Enter ends such a sentence, the round keeps the larger of its old best and the
+  number of words retraced. The round is won then if that number is more than the distance to beat,
+  and a tie isn't enough. No other key scores or wins anything.
+- No key or paste changes the score or the sentence of a round that isn't on the screen, lowers a
+  best, or takes a win away.
+- The search for the next round to play finds one that isn't won, unless they all are.
+
+The proofs are about the game's state and its own tables of grammar and words. They stop short of
+the screen, and of turning letters into words. They don't rule out a panic: indexes and sums are
+checked at run time, and so is that the hound can reread the words that are left after an erasure.
 
 ## What's only tested
-- That the grammar is printed as the hound reads it. The parser and the hound are compared with a
-  plain model that works from the displayed text.
-- That erasing a word takes back just the points that it earned.
-- That every round can be won.
-- The keys, the drawing, the total score, and that a sentence is scored in its own round.
+Most of these are compared with a plain model, which works from the displayed grammar and word list.
+- That the screen shows the grammar and each word's ranked roles just as the hound uses them.
+- That the offered words are drawn bright and the rest dim, and which are offered after a full stop.
+- That the scoreboard, the verdict and the line printed on the way out give the right distance,
+  best, total and wins.
+- That the tree shows his readings, the dead ends and each word's points, and that an erased word
+  leaves no dead end behind.
+- That every round can be won, and that a full stop ends a sentence in every reading.
+- That letters become the right words, that a paste scores as typing would, and the other keys, the
+  hints and the dog.
 
 ## The code
 | In src/ | What it has |
 |-|-|
 | grammar, vocabulary, rounds | The game's content |
-| parser, hound, score | The rules, and their claims |
-| attempt, game | The sentence that's being typed, and what each key does |
+| parser, hound, score | The rules, and their claims. The hound's lemmas are in proofs/ |
+| attempt, game | The sentence that's being typed, and what each key does, with their claims |
 | view, scoreboard, field, trails, dog, narrator, guide, help, columns, palette | The screen |
+| model.tests, player.tests | The plain model, and a player who sees only the screen, for the tests |
