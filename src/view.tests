@@ -153,6 +153,22 @@ test "the smallest screen still has the whole guide, each tip and the whole help
   expect render(edit session, edit state).contains("Press any key")
 }
 
+test "a window that's too small keeps the sentence from stray keys" {
+  var (state, _) = play("the old man the boats "), session = ui.Session.new((70, 20))
+  session.send_keys(each(ctrl_u, "."))
+  expect render(edit session, edit state).contains("needs more room")
+  expect state.typed().hound.words.size == 5 and state.total_score() == 0
+}
+
+test "Esc asks before it throws a score away in a window that's too small" {
+  var (state, _) = play("the old man the boats."), session = ui.Session.new((70, 20))
+  session.send_keys(escape)
+  expect render(edit session, edit state).contains("Press Esc again") and not session.has_quit()
+  session.send_keys(escape)
+  _ = render(edit session, edit state)
+  expect session.has_quit()
+}
+
 type Move = word(vocabulary.Word) | solve | typing(Text) | press(tui.Key) | clear | wait
 
 test "whatever is typed, points come only from a finished sentence in its own round" (
