@@ -1,6 +1,6 @@
 // A Session runs the view with no terminal.
 import ./model
-import ./player { backspace, ctrl_u, ctrl_w, escape }
+import ./player { backspace, ctrl_u, ctrl_w, escape, right }
 import ./rounds
 import ./vocabulary
 
@@ -167,6 +167,52 @@ test "Esc asks before it throws a score away in a window that's too small" {
   session.send_keys(escape)
   _ = render(edit session, edit state)
   expect session.has_quit()
+}
+
+const any_keys: List<Text> = [
+  "t",
+  " ",
+  ".",
+  "\r",
+  "\t",
+  "?",
+  "!",
+  "\x1b[200~fell.\x1b[201~",
+  backspace,
+  ctrl_u,
+  ctrl_w,
+  right,
+]
+
+const any_sizes = [(80, 23), (79, 23), (80, 22), (30, 5), (120, 40)]
+
+type Step = key(u8) | esc | resize(u8)
+type Steps = List<Step> where it.size <= 20
+
+test "at any size, a key changes only a round that's shown, and quits only after a warning" (
+  steps: Steps,
+) {
+  var (state, _) = play("the old man the boats.the old boats "), session = ui.Session.new((80, 24))
+  var shown = render(edit session, edit state)
+  for step in steps {
+    before = state
+    match step {
+      :key(choice) => session.send_keys(any_keys[choice % any_keys.size])
+      :esc => session.send_keys(escape)
+      :resize(choice) => session.resize(any_sizes[choice % any_sizes.size])
+    }
+
+    seen = replace(edit shown, render(edit session, edit state))
+    if not seen.contains("Grammar") {
+      expect state.round_index == before.round_index
+      expect state.typed() == before.typed() and state.cards == before.cards
+    }
+
+    if session.has_quit() {
+      expect step is :esc and seen.contains("Your score isn't saved.")
+      return
+    }
+  }
 }
 
 type Move = word(vocabulary.Word) | solve | typing(Text) | press(tui.Key) | clear | wait
