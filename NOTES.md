@@ -32,4 +32,5 @@
   start one.
 - Capitals count as small letters. Digits and other marks that aren't keys are ignored.
 - Every round is open from the start, and keeps its own sentence. Hints are free.
+- While the window is too small to show the game, keys can't change it, but Esc still quits.
 - Nothing is saved. Esc asks twice if there's a score, which is printed on the way out.

@@ -9,6 +9,11 @@ import ./score { Card }
 // `hinting` and `leaving` only change the narrator's line, and last until the next key.
 pub type Mode = playing | reading_help | hinting | leaving | over
 
+// Esc asks again before it throws a score away.
+fn Mode.after_escape(self, total_score: Int) -> Mode {
+  if self is :leaving | :over or total_score == 0 { :over } else { :leaving }
+}
+
 // Each round keeps its own sentence, so the player can leave it and come back.
 pub type Game {
   pub readonly mode: Mode = :playing,
@@ -103,10 +108,10 @@ pub fn Game.handle(edit self, event: Event) -> Bool {
     return true
   }
 
-  was_leaving = replace(edit @mode, :playing) is :leaving
+  mode = replace(edit @mode, :playing)
   edit typed = @attempts[@round_index]
   match event {
-    :key(:escape, _) => @mode = if was_leaving or @total_score() == 0 { :over } else { :leaving }
+    :key(:escape, _) => @mode = mode.after_escape(@total_score())
     :key(:char('?'), :plain | :shift) => @mode = :reading_help
     :key(:char('!'), :plain | :shift) => @mode = :hinting
     :key(:char(char), :plain | :shift) => @type_char(char)
@@ -123,6 +128,20 @@ pub fn Game.handle(edit self, event: Event) -> Bool {
 
   @dog.notice_erasing(@attempts[@round_index].hound)
   true
+}
+
+// Takes the place of `handle` while the window is too small to show the game.
+pub fn Game.handle_while_hidden(edit self, event: Event) -> Bool {
+  // No key can spoil a sentence that the player can't see, or score it.
+  claim @cards == old @cards and @attempts == old @attempts and @round_index == old @round_index
+
+  if event is :key(:escape, _) {
+    @mode = @mode.after_escape(@total_score())
+    return true
+  }
+
+  if @mode is :leaving { @mode = :playing }
+  false
 }
 
 pub fn Game.move_dog(edit self) { @dog.step(@attempts[@round_index].hound) }

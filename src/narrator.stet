@@ -5,12 +5,11 @@ import ./game { Game }
 import ./palette
 import ./score
 
+pub const leaving_warning = "Your score isn't saved. Press Esc again to quit."
+
 pub fn remark(state: Game) -> Run {
   typed = state.typed()
-  if state.mode is :leaving {
-    return Run { text: "Your score isn't saved. Press Esc again to quit.", style: palette.trail }
-  }
-
+  if state.mode is :leaving { return Run { text: leaving_warning, style: palette.trail } }
   if state.mode is :hinting { return Run { text: hint(state), style: palette.trail } }
   if typed.refusal is some(refusal) {
     return Run { text: refusal_text(typed, refusal), style: palette.wrong }

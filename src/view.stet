@@ -25,12 +25,18 @@ const keys = [
 ]
 
 pub fn show(edit state: Game) {
-  ui.intercept_keys(event => state.handle(event))
-  if state.mode is :over { ui.quit() }
   if state.dog.is_running(state.typed().hound) and ui.every("run", dog.tick) { state.move_dog() }
 
   ui.with_size((columns, rows) => {
-    if columns < min_columns or rows < min_rows {
+    has_room = columns >= min_columns and rows >= min_rows
+    ui.intercept_keys(event => {
+      if has_room { state.handle(event) } else { state.handle_while_hidden(event) }
+    })
+
+    if state.mode is :over { ui.quit() }
+
+    if not has_room {
+      if state.mode is :leaving { ui.text(narrator.leaving_warning, style: palette.trail) }
       ui.text("The hound needs more room. Make the window at least {min_columns} by {min_rows}.")
     } else if state.mode is :reading_help {
       ui.canvas((edit frame) => help.draw(edit frame))

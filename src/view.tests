@@ -160,6 +160,17 @@ test "a window that's too small keeps the sentence from stray keys" {
   expect state.typed().hound.words.size == 5 and state.total_score() == 0
 }
 
+test "a key that comes straight after a resize goes by the new size" {
+  var state = Game.new(), session = ui.Session.new((80, 24))
+  for (size, typing) in [((80, 24), "a"), ((70, 20), "b"), ((80, 24), "c")] {
+    session.resize(size)
+    session.send_keys(typing)
+    _ = render(edit session, edit state)
+  }
+
+  expect state.typed().draft == "ac"
+}
+
 test "Esc asks before it throws a score away in a window that's too small" {
   var (state, _) = play("the old man the boats."), session = ui.Session.new((70, 20))
   session.send_keys(escape)
