@@ -37,6 +37,13 @@ test "a long sentence scrolls, and its start moves to the top row" {
   expect shown.starts_with(" the fish that fell past horse fish like …")
 }
 
+test "the words that have scrolled away go on in a second row, clear of the dog" {
+  thing = "the complex fish fish"
+  rows = drawn("{thing} that raced {thing} like {thing} raced {thing} like {thing}", 1).lines()
+  expect rows[0].starts_with(" {thing} that raced {thing} like  ")
+  expect rows[1].starts_with(" {thing} raced …  ")
+}
+
 test "each word shows the points that it has earned" {
   shown = drawn("the fish raced past the old ducks man the", 8)
   expect shown.contains("+1     +2     +2    +2   +2    +2     +1 ")
