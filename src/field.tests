@@ -1,3 +1,5 @@
+import random { Rng }
+import extra/tui { Style }
 import ./model
 import ./rounds
 
@@ -151,4 +153,72 @@ test "the dog sleeps only once every round is won" {
     expect frame.text().contains("z Z") == (index == rounds.all.size - 1)
     expect state.handle(:key(:right, :plain))
   }
+}
+
+// Returns the words of a sentence that leans to the longest that the grammar allows.
+fn long_sentence(seed: u64) -> List<Text> {
+  var rng = random.new(seed)
+  subject = thing(edit rng)
+  remark = if rng.chance(0.5) { "that {deed(edit rng)}" } else { "done prep {thing(edit rng)}" }
+  roles = "{subject} {remark} {deed(edit rng)}"
+  var words = List<Text>()
+  for role in roles.words() {
+    fitting = model.listed_words.keys().filter(word => model.roles_of(word).has(role))
+    words.push(rng.choice(fitting) else panic("some word has each role"))
+  }
+
+  words + ["."]
+}
+
+fn mostly(edit rng: Rng, roles: Str) -> Text {
+  if rng.chance(0.9) { roles } else { "" }
+}
+
+fn thing(edit rng: Rng) -> Text {
+  adjective = mostly(edit rng, "adj")
+  "the {adjective} {mostly(edit rng, "noun")} nouns"
+}
+
+fn deed(edit rng: Rng) -> Text {
+  object = thing(edit rng)
+  place = "prep {thing(edit rng)}"
+  verb = if rng.chance(0.5) { "verb" } else { "did" }
+  "{verb} {mostly(edit rng, object)} {mostly(edit rng, place)}"
+}
+
+// Calls `inspect` after each word, with a field that's as low as the smallest screen's.
+fn after_each_word(words: [Text], width: Int, inspect: fn(Frame, Hound)) {
+  var state = Game.new()
+  for word in words {
+    var frame = Frame.new((width, 8))
+    expect state.handle(:paste("{word} ")) and state.typed().refusal is none
+    while state.dog.is_running(state.typed().hound) { state.move_dog() }
+    draw(edit frame, state)
+    inspect(frame, state.typed().hound)
+  }
+}
+
+// Returns the row of the sentence, which is the first to have a bold word.
+fn sentence_row(frame: Frame) -> Size {
+  frame.runs().find_where(row => row.any(run => run.style == Style { bold: true }))
+    else panic("no sentence is shown")
+}
+
+fn words_in(rows: [List<Run>], style: Style) -> List<Text> {
+  runs = rows.flat_map(row => row).filter(run => run.style == style)
+  runs.flat_map(run => run.text.words().map(word => copy word)).filter(word => word != "…")
+}
+
+type Width = Int where 80 <= it <= 100
+
+test "every word of a sentence can be read from the screen, in order" (seed: u64, width: Width) {
+  set_time_limit(120s)
+  sentence = long_sentence(seed)
+  after_each_word(sentence, width, (frame, reader) => {
+    words = sentence[..reader.words.size]
+    row = sentence_row(frame)
+    scrolled = words_in(frame.runs()[..row], Style {})
+    in_line = words_in(frame.runs()[row..row + 1], Style { bold: true })
+    expect words == scrolled + in_line.last_items(max(words.size - scrolled.size, 0))
+  })
 }
