@@ -50,16 +50,16 @@ pub fn Dog.step(edit self, reader: Hound) {
   }
 }
 
-// `left` is the screen column where the sentence starts.
-pub fn Dog.draw(self, edit frame: Frame, left: Int, reader: Hound, is_tired: Bool) {
+// `left` is the screen column where the sentence starts, and `top` is the dog's first row.
+pub fn Dog.draw(self, edit frame: Frame, left: Int, top: Int, reader: Hound, is_tired: Bool) {
   is_running = @is_running(reader)
   stride = if is_running { legs[(@position / 3).floor_mod(2)] } else { legs[1] }
   picture = if is_tired and not is_running { asleep } else { [head[0], head[1], stride] }
   for row, line in picture {
     if @is_retracing(reader) {
-      frame.put(left + @position, row, mirrored(line), palette.retraced)
+      frame.put(left + @position, top + row, mirrored(line), palette.retraced)
     } else {
-      frame.put(left + @position, row, line, palette.trail)
+      frame.put(left + @position, top + row, line, palette.trail)
     }
   }
 }

@@ -25,23 +25,27 @@ pub fn draw(edit frame: Frame, state: Game) {
   typed = state.typed()
   reader = typed.hound
   starts = column_starts(reader.words, frame.columns)
-  draw_scrolled_words(edit frame, starts, reader.words)
-  draw_points(edit frame, dog.height - 1, starts, reader)
-  is_tired = typed.is_finished() and state.next_unwon_round() is none
-  state.dog.draw(edit frame, starts[0], reader, is_tired)
-  draw_sentence(edit frame, dog.height, starts, typed)
-  if reader.words.is_empty() {
-    return draw_tip(edit frame, dog.height + 2, state.round().tip)
-  }
+  scrolled = scrolled_rows(starts, reader.words, frame.columns)
+  for row, runs in scrolled { frame.put_row(1, row, runs) }
 
-  trails.draw(edit frame, dog.height + 1, starts, reader)
+  // Two rows of those words fit beside the dog, above the points. Any more push the rest down.
+  top = max(scrolled.size - (dog.height - 1), 0)
+  ground = top + dog.height
+  draw_points(edit frame, ground - 1, starts, reader)
+  is_tired = typed.is_finished() and state.next_unwon_round() is none
+  state.dog.draw(edit frame, starts[0], top, reader, is_tired)
+  draw_sentence(edit frame, ground, starts, typed)
+  if reader.words.is_empty() { return draw_tip(edit frame, ground + 2, state.round().tip) }
+  trails.draw(edit frame, ground + 1, starts, reader)
 }
 
-// The words that have scrolled off the left edge are repeated in the top row.
-fn draw_scrolled_words(edit frame: Frame, starts: [Int], words: [Word]) {
+// The words that have scrolled off the left edge are repeated at the top, clear of where the dog
+// comes to rest.
+fn scrolled_rows(starts: [Int], words: [Word], screen_width: Int) -> List<List<Run>> {
   hidden = words.first_items(starts.count(start => start + 1 < 0))
-  if hidden.is_empty() { return }
-  frame.put(1, 0, "{hidden.map(word => word.spelling()).join(" ")} …", palette.plain)
+  if hidden.is_empty() { return [] }
+  runs = hidden.map(word => Run { text: "{word.spelling()} " })
+  tui.wrap(runs + [Run { text: "…" }], screen_width - room_ahead - margin)
 }
 
 // Marks each word with the number of times that he has retraced it.
