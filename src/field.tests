@@ -51,6 +51,12 @@ test "each word shows the points that it has earned" {
   expect shown.contains("+1     +2     +2    +2   +2    +2     +1 ")
 }
 
+test "a word that has scrolled away keeps its points" {
+  rows = drawn("the fish raced past the old barn hounds dog the young .", 1).lines()
+  expect rows[0].starts_with(" the fish+1 …  ")
+  expect rows[2].starts_with("      +2     +2    +2   +2    +2    +2      +1         +1  ")
+}
+
 test "a fork with three branches joins them all" {
   expect drawn("ducks that fell fish", 3).lines().last_items(3) == [
     "  ━nouns━━that━━did━━┬noun━━●",
