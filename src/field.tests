@@ -228,3 +228,12 @@ test "every word of a sentence can be read from the screen, in order" (seed: u64
     expect words == scrolled + in_line.last_items(max(words.size - scrolled.size, 0))
   })
 }
+
+test "the points that are marked on a sentence add up to its distance" (seed: u64, width: Width) {
+  set_time_limit(120s)
+  after_each_word(long_sentence(seed), width, (frame, reader) => {
+    marks = words_in(frame.runs()[..sentence_row(frame)], Style { color: :red, bold: true })
+    expect marks.all(mark => mark.starts_with("+"))
+    expect marks.sum(mark => mark.to_int() else panic("{mark} isn't a number")) == reader.distance()
+  })
+}
