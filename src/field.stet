@@ -25,13 +25,18 @@ pub fn draw(edit frame: Frame, state: Game) {
   typed = state.typed()
   reader = typed.hound
   starts = column_starts(reader.words, frame.columns)
-  scrolled = scrolled_rows(starts, reader.words, frame.columns)
+  points = word_points(reader)
+  first_in_view = starts.count(start => start + 1 < 0)
+  scrolled = scrolled_rows(reader.words[..first_in_view], points, frame.columns)
   for row, runs in scrolled { frame.put_row(1, row, runs) }
 
   // Two rows of those words fit beside the dog, above the points. Any more push the rest down.
   top = max(scrolled.size - (dog.height - 1), 0)
   ground = top + dog.height
-  draw_points(edit frame, ground - 1, starts, reader)
+  for at in first_in_view..points.size {
+    frame.put_row(starts[at] + 1, ground - 1, [mark(points[at])])
+  }
+
   is_tired = typed.is_finished() and state.next_unwon_round() is none
   state.dog.draw(edit frame, starts[0], top, reader, is_tired)
   draw_sentence(edit frame, ground, starts, typed)
@@ -39,25 +44,30 @@ pub fn draw(edit frame: Frame, state: Game) {
   trails.draw(edit frame, ground + 1, starts, reader)
 }
 
-// The words that have scrolled off the left edge are repeated at the top, clear of where the dog
-// comes to rest.
-fn scrolled_rows(starts: [Int], words: [Word], screen_width: Int) -> List<List<Run>> {
-  hidden = words.first_items(starts.count(start => start + 1 < 0))
-  if hidden.is_empty() { return [] }
-  runs = hidden.map(word => Run { text: "{word.spelling()} " })
-  tui.wrap(runs + [Run { text: "…" }], screen_width - room_ahead - margin)
-}
-
-// Marks each word with the number of times that he has retraced it.
-fn draw_points(edit frame: Frame, row: Int, starts: [Int], reader: Hound) {
+// Returns the number of times that he has retraced each word.
+fn word_points(reader: Hound) -> List<Int> {
   var points = List.filled(reader.words.size, 0)
   for cause, retraced in reader.retraces {
     for at in cause - retraced..cause { points[at] += 1 }
   }
 
-  for at, count in points {
-    if count > 0 { frame.put(starts[at] + 1, row, "+{count}", palette.retraced) }
+  points
+}
+
+fn mark(points: Int) -> Run {
+  Run { text: if points > 0 { "+{points}" } else { "" }, style: palette.retraced }
+}
+
+// The words that have scrolled off the left edge are repeated at the top with their points, clear
+// of where the dog comes to rest.
+fn scrolled_rows(words: [Word], points: [Int], screen_width: Int) -> List<List<Run>> {
+  if words.is_empty() { return [] }
+  var runs = List<Run>()
+  for at, word in words {
+    runs.append([Run { text: word.spelling() }, mark(points[at]), Run { text: " " }])
   }
+
+  tui.wrap(runs + [Run { text: "…" }], screen_width - room_ahead - margin)
 }
 
 fn draw_tip(edit frame: Frame, top: Int, tip: Str) {

@@ -36,7 +36,7 @@ test "a long sentence scrolls, and its start moves to the top row" {
   long = "the fish that fell past horse fish like the old horse horse like the old horse horse past"
   shown = drawn(long, 8)
   expect shown.contains("horse  past\n") and shown.contains("●")
-  expect shown.starts_with(" the fish that fell past horse fish like …")
+  expect shown.starts_with(" the fish+1 that+1 fell+1 past+3 horse+3 fish+3 like+2 …")
 }
 
 test "the words that have scrolled away go on in a second row, clear of the dog" {
@@ -55,6 +55,16 @@ test "a word that has scrolled away keeps its points" {
   rows = drawn("the fish raced past the old barn hounds dog the young .", 1).lines()
   expect rows[0].starts_with(" the fish+1 …  ")
   expect rows[2].starts_with("      +2     +2    +2   +2    +2    +2      +1         +1  ")
+}
+
+test "a third row of scrolled words pushes the dog and the sentence down" {
+  subject = "the young train flies that painted the complex complex complex"
+  place = "like the painted complex houses"
+  deed = "painted the complex complex police like the painted complex people"
+  rows = drawn("{subject} {place} {deed} .", 2).lines()
+  expect rows[1].starts_with(" complex like+1 the+1 painted+1 complex+1 houses+1 painted the  ")
+  expect rows[2].starts_with(" complex …  ") and rows[2].ends_with("(U ° _o")
+  expect rows[4].ends_with("complex  people  .") and rows[5].contains("━●")
 }
 
 test "a fork with three branches joins them all" {
