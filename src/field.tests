@@ -32,6 +32,11 @@ test "with too few rows, his own trail is kept and the rest are counted" {
   expect shown.contains("prep━●") and shown.contains("+10 more")
 }
 
+test "a dead end that has scrolled away gives its row to another trail" {
+  shown = drawn("the complex painted near the light houses the poor people near the old train", 4)
+  expect shown.count("●") + shown.count("○") + shown.count("×") == 4
+}
+
 test "a long sentence scrolls, and its start moves to the top row" {
   long = "the fish that fell past horse fish like the old horse horse like the old horse horse past"
   shown = drawn(long, 8)
