@@ -252,3 +252,20 @@ test "the points that are marked on a sentence add up to its distance" (seed: u6
     expect marks.sum(mark => mark.to_int() else panic("{mark} isn't a number")) == reader.distance()
   })
 }
+
+test "each trail is seen or counted, and no row is spare while an open one isn't seen" (
+  seed: u64,
+  width: Width,
+) {
+  set_time_limit(120s)
+  after_each_word(long_sentence(seed), width, (frame, reader) => {
+    shown = frame.text()
+    ends = shown.count("●") + shown.count("○") + shown.count("×")
+    (before_note, after_note) = shown.cut_text(" more")
+    counted = if after_note is none { 0 } else { before_note.cut_last('+').1?.to_int() else 0 }
+    expect shown.count("●") == 1 and ends + counted == reader.readings.size + reader.dead_ends.size
+    if ends < frame.rows - sentence_row(frame) - 1 {
+      expect shown.count("○") == reader.readings.size - 1
+    }
+  })
+}
