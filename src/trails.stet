@@ -51,7 +51,8 @@ fn kind_at(trail: Trail, at: Size, shown: [Trail]) -> Kind {
 pub fn draw(edit frame: Frame, top: Int, starts: [Int], reader: Hound) {
   trails = all_trails(reader)
   room = max(frame.rows - top, 0)
-  shown = trails.first_items(room).sorted_by(trail => ranks(trail.reading, reader.words))
+  in_view = trails.filter(trail => starts[trail.reading.size] >= 0)
+  shown = in_view.first_items(room).sorted_by(trail => ranks(trail.reading, reader.words))
   forks =
     List.filled_by(shown.size, row => if row == 0 { 0 } else { fork(shown[row], shown[row - 1]) })
 
