@@ -100,3 +100,10 @@ test "the dog is at the end of the sentence after an erasure or a change of roun
   state.press(:left)
   expect state.dog.position == 17
 }
+
+test "the dog runs a pasted sentence from its start, when it replaces a finished one" {
+  var state = after("the horse fell.")
+  while state.dog.is_running(state.typed().hound) { state.move_dog() }
+  expect state.handle(:paste("the old man the boats."))
+  expect state.dog.position == 0
+}
