@@ -70,6 +70,33 @@ test "a paste scores as typing would" {
   expect pasted.cards == after(text).cards and pasted.typed() == after(text).typed()
 }
 
+const pieces: List<Text> = [
+  "the horse fell.",
+  "the old man the boats.",
+  "The Old ",
+  "man",
+  " ",
+  ".",
+  "x,",
+]
+
+type Pieces = List<u8> where it.size <= 4
+
+fn text_of(choices: Pieces) -> Text { choices.map(choice => pieces[choice % pieces.size]).join("") }
+
+test "a paste of words leaves the whole game as typing them would, whatever came before" (
+  earlier: Pieces,
+  ticks: u8,
+  later: Pieces,
+) {
+  var typed = after(text_of(earlier))
+  for _ in 0..ticks { typed.move_dog() }
+  var pasted = copy typed
+  typed.type_text(text_of(later))
+  expect pasted.handle(:paste(text_of(later)))
+  expect pasted == typed
+}
+
 test "Enter skips the rounds that are won" {
   var state = Game.new()
   state.press(:right)
