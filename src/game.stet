@@ -154,7 +154,11 @@ fn Game.visit(edit self, index: Size) {
 fn Game.type_char(edit self, char: Char) {
   edit typed = @attempts[@round_index]
   match char {
-    'a'..='z' | 'A'..='Z' => typed.type_letter(char)
+    'a'..='z' | 'A'..='Z' => {
+      // This can erase a finished sentence, which the rest of a paste then replaces.
+      typed.type_letter(char)
+      @dog.notice_erasing(typed.hound)
+    }
     '.' => {
       typed.end_sentence()
       @cards[@round_index].record(typed.hound)
