@@ -28,7 +28,7 @@ bright.
 | Full stop, Enter | Ends the sentence. Enter again moves on if the round is won, and otherwise clears it |
 | Backspace, Ctrl-W, Ctrl-U | Erases a letter, a word or the sentence |
 | ← → | Changes round |
-| ! | Gives away one more word of a winning sentence |
+| ! | Gives away a winning sentence, up to one word more than you've typed of it |
 | ? | Explains the rules, the roles and the trails |
 | Esc | Quits |
 
@@ -51,8 +51,10 @@ The score:
 - When a full stop or Enter ends such a sentence, the round keeps the larger of its old best and the
   number of words retraced. The round is won then if that number is more than the distance to beat,
   and a tie isn't enough. No other key scores or wins anything.
-- No key or paste changes the score or the sentence of a round that isn't on the screen, lowers a
-  best, or takes a win away.
+- No key or paste changes the score or the sentence of any round but the one being played, lowers
+  a best, or takes a win away.
+- While the game is hidden, no key or paste changes any score or sentence. That it counts as hidden
+  whenever the window is too small is only tested.
 - The search for the next round to play finds one that isn't won, unless they all are.
 
 The proofs are about the game's state and its own tables of grammar and words. They stop short of
@@ -67,9 +69,13 @@ Most of these are compared with a plain model, which works from the displayed gr
   best, total and wins.
 - That the tree shows his readings, the dead ends and each word's points, and that an erased word
   leaves no dead end behind.
-- That every round can be won, and that a full stop ends a sentence in every reading.
-- That letters become the right words, that a paste scores as typing would, and the other keys, the
-  hints and the dog.
+- That a long sentence keeps all of its words and points on the screen, and that each trail is shown
+  or counted.
+- That every round can be won, and that a full stop or Enter ends any sentence that can end there,
+  in every reading.
+- That letters become the right words, and that pasting words and full stops does just what typing
+  them would.
+- That Esc warns before it throws a score away, and the other keys, the hints and the dog.
 
 ## The code
 | In src/ | What it has |
