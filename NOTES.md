@@ -1,16 +1,9 @@
 # Notes
 
 ## Open questions about the spec
-- **Does a sentence have to make sense?** The spec asks only that the displayed grammar can read it,
-  so nonsense such as "the old ship the barn boats." wins like anything else.
-- **Does a tie beat the distance?** We say no. The sentence scores, but the round isn't won.
-- **What is a reading?** We take it to be a role (noun, verb and so on) for each word so far. Two
-  parses that give every word the same role are one reading. So "the horse boats fell." scores 0,
-  though "horse" turns out not to be the subject: it's a noun either way.
-- **Should a line break in a paste end the sentence?** We say no, so that wrapped text can be
-  pasted. A pasted sentence needs its full stop to score, where a typed one can end with Enter.
-- **Should Ctrl-C ask before it throws a score away?** We say no. It quits at once, and prints the
-  score.
+- **Should a line of the book count if more words follow its sentence?** We say no. A line is one
+  sentence, and counting the first would erase the rest at the next save.
+- **Should a line of the book count without its full stop?** We say no, as for a paste.
 
 ## Rules that must always hold
 1. A sentence scores only if the grammar on the screen reads all of it, and it has the round's
@@ -22,8 +15,16 @@
 5. I get one point for each word that he retraces, and no others. Repeating a sentence earns nothing
    more, and a worse try never costs me points.
 6. Every round can be won.
+7. Once a sentence is saved, only a better one ever replaces it, however the game ends, and even
+   with two games open.
+8. Whatever the file holds, each round's best is just what typing its sentence there would score.
+9. Looking at the book or replaying from it never changes a score or the file.
 
 ## Other rules that a player would notice
+- A sentence needn't make sense: "the old ship the barn boats." wins like anything else.
+- A sentence that ties with the distance to beat scores, but doesn't win the round.
+- A reading is a role (noun, verb and so on) for each word so far, so two parses that give every word
+  the same role are one reading, and "the horse boats fell." scores 0.
 - Of two readings, the likelier is the one with the likelier role at the first word where they
   differ.
 - A turn counts the words from the fork up to the word that caused it, but not that word. Trails that
@@ -36,11 +37,38 @@
 - A letter after the full stop starts a new sentence, so the bright words are then those that can
   start one.
 - Capitals count as small letters. Digits, accented letters and marks that aren't keys are ignored.
-- In a paste, a tab or a line break only ends a word, and ! and ? are ignored.
+- In a paste, a tab or a line break only ends a word, so a pasted sentence needs its full stop. !, ?
+  and # are ignored there.
 - Every round is open from the start, and keeps its own sentence. Once all are won, Enter clears a
   finished sentence and stays in its round.
+- In a won round, the verdict on a sentence that scores less than the best gives that best.
 - Hints are free. Asking again gives the same hint until its last word has been typed.
 - A sentence that's too wide scrolls left. The words that scroll away are repeated at the top with
   their points. Trails that have scrolled away, or have no row, are counted in "+N more".
 - While the window is too small to show the game, keys can't change it, but Esc still quits.
-- Nothing is saved. Esc asks twice if there's a score, which is printed on the way out.
+- Esc asks twice only while something is unsaved. Ctrl-C never asks. Both print the score, which
+  includes the book's.
+
+### The book
+- It holds the best sentence that has scored in each round, won or not, even at distance 0. Better
+  means a longer distance, and then fewer words. On a full tie, the one that was there first stays.
+- Its file has a line for each round that has a sentence, in round order, and no scores.
+- A missing file is an empty book. If the file can't be read as text, or there's no home folder and
+  no `--book`, the game says why on standard error, and exits with 1 without playing.
+- Each line earns what its one sentence would if typed in that round, so capitals, extra white space
+  and the marks that a paste ignores don't matter. Nor do blank lines. Of several lines that score
+  in one round, only the best is kept.
+- A line that wouldn't score stays in the file unchanged, after the rest. The narrator counts those
+  until the first key.
+- Play starts in the first round that isn't won, or round 1 if all are, with nothing typed.
+- A sentence is saved as soon as it enters the book, and the file is never left half written.
+- Each save keeps the better of the file's sentence and this game's, in every round, and the file's
+  on a tie. A game doesn't show another's sentences until it next starts.
+- If a save fails, play goes on, and the narrator says why until the next key. It's tried again with
+  the next save, and on quitting, by a key or a signal. If that fails too, standard error says why.
+- A save fails if the file is no longer text, or if another game's save holds it for 3 seconds.
+- The book's page lists every round with its title, whether it's won, its best, its distance to beat
+  and its sentence, and gives the total. The current round is chosen at first, and ↑ and ↓ wrap
+  round. The chosen sentence is always shown whole, and the others may be cut with "…".
+- Enter there goes to the chosen round, and puts its sentence, if it has one, in place of what was
+  typed. The dog runs it from the first word. Esc or # goes back, and typing and pasting do nothing.
