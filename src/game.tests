@@ -49,6 +49,23 @@ test "only a round's best sentence counts" {
   expect after("the old man the boats.the old boats sailed past the barn fell.").total_score() == 4
 }
 
+fn kept(text: Str) -> Text? { after(text).card().sentence_text() }
+
+test "a round keeps the sentence with the longest distance, then the fewest words, then the first" {
+  longer = "the old man the giant boats."
+  expect kept(longer) == longer
+  expect kept("{longer}the old man the boats.") == "the old man the boats."
+  expect kept("the old man the boats.{longer}") == "the old man the boats."
+  expect kept("the old man the boats.the old ship the boats.") == "the old man the boats."
+  expect kept("the old like boats.{longer}") == longer
+  expect kept("{longer}the old like boats.") == longer
+}
+
+test "a round keeps a sentence that scores 0, but none that doesn't score" {
+  expect kept("the old boats fell.") == "the old boats fell."
+  expect kept(each("", "the old man the ducks.", "the old man the boats ")) is none
+}
+
 test "a sentence stays with its round, and doesn't score in another" {
   var state = after("the old man the boats ")
   state.press(:left)

@@ -22,16 +22,36 @@ pub spec fn wins(goal: Goal, reader: Hound) -> Bool {
   qualifies(goal, reader) and reader.retraces.sum() > goal.to_beat
 }
 
-// One round's goal, and the longest distance of any sentence that has qualified for it.
-pub type Card { pub readonly goal: Goal, pub readonly best: Int = 0 }
-  // A best never comes from anywhere but a sentence that qualifies.
-  claim @best == 0
-    or any reader: Hound { qualifies(@goal, reader) and reader.retraces.sum() == @best }
+// Of two sentences, the better has the longer distance, and then the fewer words.
+pub spec fn is_better(one: Hound, other: Hound) -> Bool {
+  one.retraces.sum() > other.retraces.sum()
+    or (one.retraces.sum() == other.retraces.sum() and one.words.size < other.words.size)
+}
+
+// One round's goal, and the best sentence that has qualified for it, with its distance.
+pub type Card {
+  pub readonly goal: Goal,
+  pub readonly best: Int = 0,
+  // The hound as he was at its full stop. He's frozen because each key copies the whole game.
+  pub readonly sentence: Frozen<Hound>? = none,
+}
+  // A best never comes from anywhere but the card's own sentence, which qualifies.
+  claim if @sentence is some(reader) {
+    qualifies(@goal, reader) and reader.retraces.sum() == @best
+  } else {
+    @best == 0
+  }
 
 pub fn Card.new(goal: Goal) -> Card {
   claim result.goal == goal and result.best == 0 and not result.is_won()
+  claim result.sentence is none
 
   Card { goal }
+}
+
+// This hound's sentence belongs on the card, in place of any that's there.
+pub spec fn improves(card: Card, reader: Hound) -> Bool {
+  qualifies(card.goal, reader) and if card.sentence is some(kept) { is_better(reader, kept) }
 }
 
 // The card goes from `before` to `after` when this hound's sentence is ended.
@@ -39,6 +59,11 @@ pub spec fn is_scored(before: Card, after: Card, reader: Hound) -> Bool {
   earned = if qualifies(before.goal, reader) { reader.retraces.sum() } else { before.best }
   after.best == max(before.best, earned)
     and after.is_won() == (before.is_won() or wins(before.goal, reader))
+    and if improves(before, reader) {
+      after.sentence is some(kept) and kept == reader
+    } else {
+      after == before
+    }
 }
 
 pub fn Card.record(edit self, reader: Hound) {
@@ -49,9 +74,26 @@ pub fn Card.record(edit self, reader: Hound) {
   claim @best >= old @best
   claim if old @best >= 0 and reader.retraces.all(words => words == 0) { @best == old @best }
 
-  if reader.has_read_sentence() and missing_words(@goal, reader.words).is_empty() {
-    @best = max(@best, reader.distance())
+  if @accepts(reader) and @is_beaten_by(reader) {
+    (@best, @sentence) = (reader.distance(), Frozen.of(reader))
   }
+}
+
+pub fn Card.accepts(self, reader: Hound) -> Bool {
+  claim result == qualifies(@goal, reader)
+
+  reader.has_read_sentence() and missing_words(@goal, reader.words).is_empty()
+}
+
+fn Card.is_beaten_by(self, reader: Hound) -> Bool {
+  kept = @sentence else return true
+  reader.distance() > @best or (reader.distance() == @best and reader.words.size < kept.words.size)
+}
+
+// The sentence as it's written, with its full stop.
+pub fn Card.sentence_text(self) -> Text? {
+  reader = try @sentence
+  reader.words.map(word => word.spelling()).join(" ").replace(" .", ".")
 }
 
 pub fn Card.is_won(self) -> Bool {
