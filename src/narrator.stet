@@ -39,6 +39,10 @@ fn verdict(state: Game) -> Run {
   }
 
   retraced = "He retraced {reader.distance().with_noun("word", "words")}"
+  if card.is_won() and reader.distance() < card.best {
+    return Run { text: "{retraced}, and your best is {card.best}." }
+  }
+
   if reader.distance() <= card.goal.to_beat {
     return Run {
       text: "{retraced}, and you need {card.goal.to_beat + 1}. Erase a little, or type another.",

@@ -28,3 +28,15 @@ test "a refusal that's too long for one row still lists every role" {
     "No trail takes “that”. Next: the, adj, noun, nouns, verb, verbs, did, prep, full stop ─ Grammar"
   )
 }
+
+test "in a won round, a sentence that scores less than the best is told the best" {
+  won = "the old boats sailed past the barn fell."
+  expect said("{won}the old like boats.").contains("He retraced 1 word, and your best is 4. ─")
+  expect said("{won}the old man the boats.").contains("He retraced 2 words, and your best is 4. ─")
+  expect said("{won}{won}").contains("He retraced 4 words. Round won!")
+  expect said("{won}the horse fell.").contains("No score: it needs")
+}
+
+test "in a round that isn't won, a weaker sentence is still told what it needs" {
+  expect said("the old like boats.the old boats fell.").contains("0 words, and you need 2.")
+}

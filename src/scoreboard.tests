@@ -95,6 +95,10 @@ fn Paper.verdict(self) -> Text {
   if not missing.is_empty() { return "No score: it needs {missing.join(" and ")}." }
   retraced = "He retraced {sheet.distance().with_noun("word", "words")}"
   to_beat = rounds.all[@at].goal.to_beat
+  if @is_won(@at) and sheet.distance() < sheet.best {
+    return "{retraced}, and your best is {sheet.best}."
+  }
+
   if sheet.distance() <= to_beat { return "{retraced}, and you need {to_beat + 1}." }
   if @rounds_won() == @sheets.size {
     "{retraced}. Every round is won"
