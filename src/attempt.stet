@@ -34,20 +34,30 @@ pub fn Attempt.can_come_next(self, word: Word) -> Bool {
   word.roles.any(role => roles.has(role))
 }
 
+// Anything but a letter, a full stop or white space is ignored.
+pub fn Attempt.type_char(edit self, char: Char) {
+  match char {
+    'a'..='z' | 'A'..='Z' => @type_letter(char)
+    '.' => @end_sentence()
+    _ if char.is_space() => @end_word()
+    else => {}
+  }
+}
+
 // A letter after the full stop starts a new sentence.
-pub fn Attempt.type_letter(edit self, letter: Char) {
+fn Attempt.type_letter(edit self, letter: Char) {
   if @is_finished() { self = Attempt.new() }
   @refusal = none
   @draft.push_char(letter.lower_ascii())
 }
 
 // A word that's refused stays in the draft, to be corrected.
-pub fn Attempt.end_word(edit self) {
+fn Attempt.end_word(edit self) {
   if @draft.is_empty() { return }
   if vocabulary.find(@draft) is some(word) { @offer(word) } else { @refusal = :unknown_word }
 }
 
-pub fn Attempt.end_sentence(edit self) {
+fn Attempt.end_sentence(edit self) {
   @end_word()
   if @draft.is_empty() and not @is_finished() { @offer(:stop) }
 }

@@ -153,19 +153,11 @@ fn Game.visit(edit self, index: Size) {
 
 fn Game.type_char(edit self, char: Char) {
   edit typed = @attempts[@round_index]
-  match char {
-    'a'..='z' | 'A'..='Z' => {
-      // This can erase a finished sentence, which the rest of a paste then replaces.
-      typed.type_letter(char)
-      @dog.notice_erasing(typed.hound)
-    }
-    '.' => {
-      typed.end_sentence()
-      @cards[@round_index].record(typed.hound)
-    }
-    _ if char.is_space() => typed.end_word()
-    else => {}
-  }
+  typed.type_char(char)
+
+  // A letter can erase a finished sentence, which the rest of a paste then replaces.
+  @dog.notice_erasing(typed.hound)
+  if char == '.' { @cards[@round_index].record(typed.hound) }
 }
 
 // After a finished sentence, the player moves on if the round is won, and otherwise tries again.

@@ -1,0 +1,67 @@
+// The book of best sentences, and the text that it's kept as.
+import unicode
+import ./attempt { Attempt }
+import ./hound { Hound }
+import ./rounds
+import ./score { Card }
+
+pub type Book {
+  pub readonly cards: List<Card>,
+  // The lines that wouldn't score, just as they were written.
+  pub readonly stray_lines: List<Text> = [],
+}
+  claim @cards.size == rounds.all.size
+  claim every index, card in @cards { card.goal == rounds.all[index].goal }
+
+pub fn Book.new() -> Book {
+  claim every card in result.cards { card.best == 0 and card.sentence is none }
+
+  Book { cards: rounds.all.map(round => Card.new(round.goal)) }
+}
+
+// The text holds no scores, so the hound reads each line again.
+pub fn Book.from_text(text: Str) -> Book {
+  var book = Book.new()
+
+  // `lines` would drop the CR from the end of a stray line.
+  for line in text.trim_prefix("\u{feff}").split('\n') {
+    if not unicode.trim(line).is_empty() { book.add_line(line) }
+  }
+
+  book
+}
+
+fn Book.add_line(edit self, line: Str) {
+  if read_line(line) is some((index, reader)) and @cards[index].accepts(reader) {
+    @cards[index].record(reader)
+  } else {
+    @stray_lines.push(line)
+  }
+}
+
+// Returns the index of a line's round, and the hound once the rest of the line has been typed.
+// Returns none if it names no round, or goes on to a second sentence.
+fn read_line(line: Str) -> (Size, Hound)? {
+  (label, some(sentence)) = line.cut(':') else return none
+  number = try unicode.trim(label).parse_digits(10)
+  if not 1 <= number <= rounds.all.size { return none }
+
+  var typed = Attempt.new()
+  for char in sentence.chars {
+    was_finished = typed.is_finished()
+    typed.type_char(char)
+    if was_finished and not typed.is_finished() { return none }
+  }
+
+  (number - 1, typed.hound)
+}
+
+pub fn Book.to_text(self) -> Text {
+  var text = ""
+  for index, card in @cards {
+    if card.sentence_text() is some(sentence) { text.add("{index + 1}: {sentence}\n") }
+  }
+
+  for line in @stray_lines { text.add("{line}\n") }
+  text
+}

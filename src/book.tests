@@ -1,0 +1,132 @@
+import ./game { Game }
+import ./model
+
+fn rewritten(text: Str) -> Text { Book.from_text(text).to_text() }
+
+expect rewritten(each("", "\n", " \t\r\n\u{a0}\n")) == ""
+
+test "the best line of each round comes first, in round order, and then those that don't count" {
+  book = Book.from_text("""
+    3: the horse fell.
+    2: the old man the boats.
+    1:  The Old man the boats.
+    11: the old man the boats.
+    1: the old like boats.
+    1: the old man the boats fell.
+    """)
+  expect book.cards.map(card => card.best) == [2, 0, 0, 0, 0, 0, 0, 0, 0, 0]
+  expect book.to_text().lines() == [
+    "1: the old man the boats.",
+    "3: the horse fell.",
+    "2: the old man the boats.",
+    "11: the old man the boats.",
+    "1: the old man the boats fell.",
+  ]
+}
+
+test "capitals, white space and the marks that typing ignores don't matter" {
+  line = each(
+    "1:the old man the boats.",
+    " 1 :\tTHE  old\tman\u{a0}the boats . \r\n",
+    "\u{feff}1: the old man the boats.\n\n",
+    "01: “the old, man the boats.”",
+    "1: the old man the boats...",
+  )
+  expect rewritten(line) == "1: the old man the boats.\n"
+}
+
+test "a line that wouldn't score stays as it is, each time that it's there" {
+  line = each(
+    "the old man the boats.",
+    "0: the old man the boats.",
+    "-1: the old man the boats.",
+    "99999999999999999999999: the old man the boats.",
+    ": the old man the boats.",
+    "1:",
+    "1: the old man the boats",
+    "1: the old man the ducks.",
+    "1: the old cat the boats.",
+    "1: the old man the boats. the horse fell.",
+    "1: the horse fell. the old man the boats.",
+    "  My Book \r",
+  )
+  expect rewritten("{line}\n3: the horse fell.\n{line}") == "3: the horse fell.\n{line}\n{line}\n"
+}
+
+test "every round's solution is read back, and wins" {
+  text = List.filled_by(rounds.all.size, at => "{at + 1}: {rounds.all[at].solution}\n").join("")
+  expect rewritten(text) == text and Book.from_text(text).cards.all(card => card.is_won())
+}
+
+test "any text that's written back reads as the same book" (text: Text) {
+  book = Book.from_text("1: the old man the boats.\n{text}")
+  expect Book.from_text(book.to_text()) == book
+}
+
+test "a line earns what typing it does, whatever has slipped into it" (at: u8, slip: u8) {
+  solution = rounds.all[0].solution
+  cut = at % solution.size
+  slips = [" ", ".", ",", "7", "é", "X", ":", " the ", " giant ", "\u{2003}"]
+  sentence = "{solution[..cut]}{slips[slip % slips.size]}{solution[cut..]}"
+  var state = Game.new(), has_gone_on = false
+  for char in sentence.chars {
+    has_gone_on = has_gone_on or (state.typed().is_finished() and char is 'a'..='z')
+    expect state.handle(:key(:char(char), :plain))
+  }
+
+  cards = Book.from_text("1: {sentence}").cards
+  expect cards == if has_gone_on { Book.new().cards } else { state.cards }
+}
+
+const sentences: List<Text> = [
+  "the old man the boats",
+  "the old ship the boats",
+  "the old man the giant boats",
+  "the old like boats",
+  "the old boats fell",
+  "the old man the boats fell",
+  "the complex houses the old boats",
+  "the complex houses the young",
+  "the horse fell",
+  "the horse raced past the old boats fell",
+]
+
+// Returns what the model scores for a sentence in a round, or none if it doesn't score.
+fn model_distance(number: Int, sentence: Str) -> Int? {
+  round = try rounds.all.get(number - 1)
+  words = sentence.words().map(word => copy word) + ["."]
+  if not round.goal.required.all(word => words.has(word.name)) { return none }
+  var distance = 0
+  for size in 0..words.size {
+    distance += model.steps_back(
+      try model.reading(words[..size]),
+      try model.reading(words[..size + 1]),
+    )
+  }
+
+  distance
+}
+
+type Lines = List<(u8, u8)> where it.size <= 8
+
+test "any lines give the book that the model does" (choices: Lines) {
+  var text = "", strays = "", scoring = List<(Int, Int, Int, Text)>()
+  for (round, choice) in choices {
+    number = [1, 1, 1, 2, 3, 11][round % 6]
+    sentence = sentences[choice % sentences.size]
+    line = "{number}: {sentence}.\n"
+    text.add(line)
+    if model_distance(number, sentence) is some(distance) {
+      scoring.push((number, -distance, sentence.words().count(), line))
+    } else {
+      strays.add(line)
+    }
+  }
+
+  // The sort is stable, so the first of a full tie stays in front.
+  scoring.sort_by(entry => (entry.0, entry.1, entry.2))
+  scoring.dedup_by(entry => entry.0)
+  book = Book.from_text(text)
+  expect book.to_text() == scoring.map(entry => entry.3).join("") + strays
+  for entry in scoring { expect book.cards[entry.0 - 1].best == -entry.1 }
+}
