@@ -1,13 +1,20 @@
 // The state of a game, and what each key does to it.
 import extra/tui { Event }
 import ./attempt { Attempt }
+import ./book { Book }
 import ./dog { Dog }
 import ./hound { Hound }
 import ./rounds { Round }
 import ./score { Card }
 
-// `hinting` and `leaving` only change the narrator's line, and last until the next key.
-pub type Mode = playing | reading_help | hinting | leaving | over
+pub type Mode =
+  | playing
+  | reading_help
+  | over
+  // These only change the narrator's line, and last until the next key.
+  | hinting
+  | leaving
+  | counting_stray_lines(Size)
 
 // Esc asks again before it throws a score away.
 fn Mode.after_escape(self, total_score: Int) -> Mode {
@@ -45,11 +52,21 @@ pub type Game {
     }
   }
 
-pub fn Game.new() -> Game {
-  claim every card in result.cards { card.best == 0 }
+pub fn Game.new(saved: Book = Book.new()) -> Game {
+  claim result.cards == saved.cards
 
+  // Play starts in the first round that isn't won, or in the first of all if they all are.
+  claim if every card in saved.cards { card.is_won() } {
+    result.round_index == 0
+  } else {
+    not result.card().is_won() and every at in 0..result.round_index { saved.cards[at].is_won() }
+  }
+
+  strays = saved.stray_lines.size
   Game {
-    cards: rounds.all.map(round => Card.new(round.goal)),
+    mode: if strays > 0 { :counting_stray_lines(strays) } else { :playing },
+    round_index: saved.cards.find_where(card => not card.is_won()) else 0,
+    cards: saved.cards,
     dog: Dog.at_end(Hound.new()),
     attempts: List.filled(rounds.all.size, Attempt.new()),
   }

@@ -4,19 +4,31 @@
 import cli
 import io
 import screen_io { ScreenIo }
+import settings
 import terminal
 import extra/term_ui as ui
+import ./book_file
 import ./game { Game }
 import ./view
 
 // Lead the Hound Astray: build sentences that make a bloodhound double back.
-data Options is cli.Cli {}
+data Options {
+  book: cli.File?,  // keep the best sentences in FILE, and not in ~/.hound-book
+}
+
+Options is cli.Cli { book as "--book FILE" }
 
 // How long the program has to finish after a signal such as SIGTERM.
 const time_to_stop = 5s
 
 // The game has no use for the mouse, so the terminal keeps it for selecting text.
 const options = ui.Options { uses_mouse: false }
+
+fn book_path(named: cli.File?) -> Path {
+  if named is some(file) { return file.path() }
+  settings.path("HOME/.hound-book")
+    else fail settings.invalid("HOME", "there's no home folder, so name a file with --book")
+}
 
 // Takes over the terminal, runs the view until it ends, and then puts the terminal back.
 fn run_on_screen(edit state: Game) -> ui.Ending {
@@ -32,8 +44,10 @@ fn run_on_screen(edit state: Game) -> ui.Ending {
 }
 
 fn main() -> u8 {
-  _ = cli.read<Options>("hound") catch e { return cli.report(e) }
-  var state = Game.new()
+  given = cli.read<Options>("hound") catch e { return cli.report(e) }
+  path = book_path(given.book) catch e { return io.report(1, "hound: can't find the book: {e}") }
+  saved = book_file.load(path) catch e { return io.report(1, "hound: can't read the book: {e}") }
+  var state = Game.new(saved)
   ending = run_on_screen(edit state) catch e {
     return io.report(1, "hound: can't use the terminal: {e}")
   }

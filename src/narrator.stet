@@ -11,6 +11,10 @@ pub fn remark(state: Game) -> Run {
   typed = state.typed()
   if state.mode is :leaving { return Run { text: leaving_warning, style: palette.trail } }
   if state.mode is :hinting { return Run { text: hint(state), style: palette.trail } }
+  if state.mode is :counting_stray_lines(count) {
+    return Run { text: stray_lines_text(count), style: palette.trail }
+  }
+
   if typed.refusal is some(refusal) {
     return Run { text: refusal_text(typed, refusal), style: palette.wrong }
   }
@@ -18,6 +22,14 @@ pub fn remark(state: Game) -> Run {
   if typed.is_finished() { return verdict(state) }
   if turn_text(typed) is some(text) { return Run { text, style: palette.retraced } }
   Run { text: "Next: {choices(typed)}", style: palette.faint }
+}
+
+fn stray_lines_text(count: Size) -> Text {
+  if count == 1 {
+    "1 line of the book doesn't count."
+  } else {
+    "{count} lines of the book don't count."
+  }
 }
 
 // Gives away one more word of the round's solution than the player has already typed.

@@ -1,0 +1,104 @@
+// These tests run whole games, as processes on one simulated machine.
+import extra/tui
+import server/scenarios {
+  CommandResult, HostProcess, becomes_true, read_file, read_file_bytes, run_command, start_command,
+  write_file,
+}
+import ./main as program
+import ./player { escape }
+import ./rounds
+
+const home_book = "/home/ann/.hound-book"
+
+fn at_home(scene: fn()) {
+  files: List<(Str, [u8])> = [("/home/ann/notes", "")]
+  scenarios.run(program.main, autostart: false, settings: ["HOME=/home/ann"], files: files, scene)
+}
+
+type Running { process: HostProcess }
+
+fn Running.screen(self) -> Text {
+  var pane = tui.Pane.new(80, 24, 0)
+  _ = pane.push(@process.terminal_output().bytes)
+  pane.frame(0).text()
+}
+
+// Types the keys, and waits for the screen to show the text.
+fn Running.press(self, keys: Str, expected: Str) {
+  @process.type_text(keys)
+  expect becomes_true(5s, () => @screen().contains(expected))
+}
+
+// Presses Esc once, and returns the line that's printed on the way out.
+fn Running.quit(self) -> Text {
+  @process.type_text(escape)
+  expect @process.wait_for_exit(5s) == 0
+  "Score{@process.stdout().split_text("Score").last() else ""}".trim()
+}
+
+fn start_game(arguments: Str = "") -> Running {
+  game = Running { process: start_command(arguments, has_terminal: true) }
+  game.press("", "Grammar")
+  game
+}
+
+const untidy_book = """
+  3: the horse fell.
+  2: the old man the boats.
+  1:  The Old man the boats.
+  11: the old man the boats.
+  1: the old like boats.
+  1: the old man the boats fell.
+  """
+
+test "with no book, the game starts from nothing, and makes no file" with scenarios {
+  at_home(() => {
+    game = start_game()
+    expect game.screen().contains("Round 1:") and not game.screen().contains("count")
+    expect game.quit() == "Score 0, with 0 of 10 rounds won." and read_file(home_book) is none
+  })
+}
+
+test "the game starts from the book, and counts its stray lines until the first key"
+    with scenarios {
+  at_home(() => {
+    write_file(home_book, untidy_book)
+    game = start_game()
+    for text in ["Round 2:", "Score 2", "Distance 0", "3 lines of the book don't count."] {
+      expect game.screen().contains(text)
+    }
+
+    game.press("t", "Next:")
+  })
+}
+
+test "--book names another file, and a book that wins every round starts in round 1"
+    with scenarios {
+  at_home(() => {
+    write_file(home_book, untidy_book)
+    lines = List.filled_by(rounds.all.size, at => "{at + 1}: {rounds.all[at].solution}\n")
+    write_file("other", lines.join("") + "the end")
+    shown = start_game("--book other").screen()
+    expect shown.contains("Round 1:") and shown.contains("●".repeat(10))
+    expect shown.contains("1 line of the book doesn't count.")
+  })
+}
+
+test "a folder, or a file that isn't UTF-8, stops the game before it starts" with scenarios {
+  at_home(() => {
+    write_file("latin", [0xe9, '\n'])
+    (name, why) = each(("latin", "UTF-8"), ("/home/ann", "folder"))
+    result = run_command("--book {name}", has_terminal: true)
+    expect result.exit_code == 1 and not result.stdout.contains("Grammar")
+    expect run_command("--book {name}").stderr.contains(why)
+    expect read_file_bytes("latin") == [0xe9, '\n'] and read_file(home_book) is none
+  })
+}
+
+test "with no home folder, it plays only if --book names a file" with scenarios {
+  scenarios.run(program.main, autostart: false, settings: [each("OTHER=1", "HOME=")], () => {
+    result = run_command("")
+    expect result.exit_code == 1 and result.stderr.contains("there's no home folder")
+    expect start_game("--book mine").screen().contains("Round 1:")
+  })
+}
