@@ -33,7 +33,7 @@ pub fn Book.from_text(text: Str) -> Book {
 
 fn Book.add_line(edit self, line: Str) {
   if read_line(line) is some((index, reader)) and @cards[index].accepts(reader) {
-    @cards[index].record(reader)
+    _ = @cards[index].record(reader)
   } else {
     @stray_lines.push(line)
   }
@@ -54,6 +54,15 @@ fn read_line(line: Str) -> (Size, Hound)? {
   }
 
   (number - 1, typed.hound)
+}
+
+// Takes each of a game's sentences that's better than the book's.
+pub fn Book.merge(edit self, cards: [Card]) {
+  require cards.size == @cards.size
+
+  for index, card in cards {
+    if card.sentence is some(reader) { _ = @cards[index].record(reader) }
+  }
 }
 
 pub fn Book.to_text(self) -> Text {

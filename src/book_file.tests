@@ -5,7 +5,7 @@ import server/scenarios {
   write_file,
 }
 import ./main as program
-import ./player { escape }
+import ./player { escape, right }
 import ./rounds
 
 const home_book = "/home/ann/.hound-book"
@@ -51,6 +51,9 @@ const untidy_book = """
   1: the old man the boats fell.
   """
 
+const harbor = "1: the old man the boats.\n"
+const farm = "3: the horse raced past the barn fell.\n"
+
 test "with no book, the game starts from nothing, and makes no file" with scenarios {
   at_home(() => {
     game = start_game()
@@ -69,6 +72,8 @@ test "the game starts from the book, and counts its stray lines until the first 
     }
 
     game.press("t", "Next:")
+    expect game.quit() == "Score 2, with 1 of 10 rounds won."
+      and read_file(home_book) == untidy_book
   })
 }
 
@@ -100,5 +105,96 @@ test "with no home folder, it plays only if --book names a file" with scenarios 
     result = run_command("")
     expect result.exit_code == 1 and result.stderr.contains("there's no home folder")
     expect start_game("--book mine").screen().contains("Round 1:")
+  })
+}
+
+test "a win that has been shown outlives a kill" with scenarios {
+  at_home(() => {
+    first = start_game()
+    first.press("the old man the boats.", "Round won!")
+    first.process.signal(:kill)
+    expect read_file(home_book) == harbor
+
+    second = start_game()
+    for text in ["Round 2:", "Score 2", "Distance 0"] { expect second.screen().contains(text) }
+    expect second.quit() == "Score 2, with 1 of 10 rounds won."
+  })
+}
+
+test "only a better sentence replaces the one in the file" with scenarios {
+  at_home(() => {
+    game = start_game()
+    game.press("the old man the giant boats.", "Round won!")
+    expect read_file(home_book) == "1: the old man the giant boats.\n"
+    for noun in ["man", "ship"] {
+      game.press("the old {noun} ", "Next:")
+      game.press("the boats.", "Round won!")
+      expect read_file(home_book) == harbor
+    }
+
+    game.press("the old like boats.", "He retraced 1 word, and your best is 2.")
+    expect read_file(home_book) == harbor
+  })
+}
+
+test "a save tidies the file, and keeps the lines that don't count" with scenarios {
+  at_home(() => {
+    write_file(home_book, untidy_book)
+    start_game().press("the complex houses the young.", "Score 5")
+    expect read_file(home_book) == """
+      1: the old man the boats.
+      2: the complex houses the young.
+      3: the horse fell.
+      2: the old man the boats.
+      11: the old man the boats.
+      1: the old man the boats fell.
+
+      """
+  })
+}
+
+const no_folder = "Couldn't save the book: no such file or folder."
+
+test "a save that fails is tried again, however the game is quit" with scenarios {
+  at_home(() => {
+    game = start_game("--book new/book")
+    game.press("the old man the boats.", no_folder)
+    expect game.screen().contains("Score 2")
+    game.press(escape, "Press Esc again")
+    write_file("new/notes", "")
+    match each("Esc", "Ctrl-C", "SIGTERM", "SIGHUP") {
+      "Esc" => expect game.quit() == "Score 2, with 1 of 10 rounds won."
+      "Ctrl-C" => game.process.type_text("\x03")
+      "SIGTERM" => game.process.signal(:term)
+      else => game.process.signal(:hup)
+    }
+
+    expect game.process.wait_for_exit(5s) is not none and read_file("new/book") == harbor
+  })
+}
+
+test "a save that fails is reported until the next key, and made up by the next save"
+    with scenarios {
+  at_home(() => {
+    game = start_game("--book new/book")
+    game.press("the old man the boats.", no_folder)
+    write_file("new/notes", "")
+    game.press(" ", "Round won!")
+    expect read_file("new/book") is none
+    game.press("{right}{right}the horse raced past the barn fell.", "4 words. Round won!")
+    expect read_file("new/book") == harbor + farm
+    expect game.quit() == "Score 6, with 2 of 10 rounds won."
+  })
+}
+
+test "a file that has stopped being text isn't overwritten, and quitting says so" with scenarios {
+  at_home(() => {
+    game = start_game()
+    write_file(home_book, [0xe9])
+    game.press("the old man the boats.", "Couldn't save the book: ")
+    game.press(escape, "Press Esc again")
+    expect game.quit() == "Score 2, with 1 of 10 rounds won."
+      and read_file_bytes(home_book) == [0xe9]
+    expect game.process.terminal_output().contains("hound: couldn't save the book: ")
   })
 }

@@ -15,10 +15,14 @@ pub type Mode =
   | hinting
   | leaving
   | counting_stray_lines(Size)
+  | reporting_failed_save(why: Text)
 
-// Esc asks again before it throws a score away.
-fn Mode.after_escape(self, total_score: Int) -> Mode {
-  if self is :leaving | :over or total_score == 0 { :over } else { :leaving }
+// A save that has failed isn't due again until another sentence enters the book.
+pub type Saving = done | due | failed
+
+// Esc asks again while a sentence is unsaved.
+fn Mode.after_escape(self, saving: Saving) -> Mode {
+  if self is :leaving | :over or saving is :done { :over } else { :leaving }
 }
 
 // Each round keeps its own sentence, so the player can leave it and come back.
@@ -26,6 +30,7 @@ pub type Game {
   pub readonly mode: Mode = :playing,
   pub readonly round_index: Size = 0,
   pub readonly cards: List<Card>,
+  pub readonly saving: Saving = :done,
   pub readonly dog: Dog,
   attempts: List<Attempt>,
 }
@@ -128,7 +133,7 @@ pub fn Game.handle(edit self, event: Event) -> Bool {
   mode = replace(edit @mode, :playing)
   edit typed = @attempts[@round_index]
   match event {
-    :key(:escape, _) => @mode = mode.after_escape(@total_score())
+    :key(:escape, _) => @mode = mode.after_escape(@saving)
     :key(:char('?'), :plain | :shift) => @mode = :reading_help
     :key(:char('!'), :plain | :shift) => @mode = :hinting
     :key(:char(char), :plain | :shift) => @type_char(char)
@@ -153,7 +158,7 @@ pub fn Game.handle_while_hidden(edit self, event: Event) -> Bool {
   claim @cards == old @cards and @attempts == old @attempts and @round_index == old @round_index
 
   if event is :key(:escape, _) {
-    @mode = @mode.after_escape(@total_score())
+    @mode = @mode.after_escape(@saving)
     return true
   }
 
@@ -162,6 +167,13 @@ pub fn Game.handle_while_hidden(edit self, event: Event) -> Bool {
 }
 
 pub fn Game.move_dog(edit self) { @dog.step(@attempts[@round_index].hound) }
+
+pub fn Game.note_save(edit self) { @saving = :done }
+
+pub fn Game.note_failed_save(edit self, why: Str) {
+  @saving = :failed
+  @mode = :reporting_failed_save(why)
+}
 
 fn Game.visit(edit self, index: Size) {
   @round_index = index
@@ -174,7 +186,7 @@ fn Game.type_char(edit self, char: Char) {
 
   // A letter can erase a finished sentence, which the rest of a paste then replaces.
   @dog.notice_erasing(typed.hound)
-  if char == '.' { @cards[@round_index].record(typed.hound) }
+  if char == '.' and @cards[@round_index].record(typed.hound) { @saving = :due }
 }
 
 // After a finished sentence, the player moves on if the round is won, and otherwise tries again.

@@ -124,7 +124,7 @@ test "Enter skips the rounds that are won" {
   expect state.round_index == 2
 }
 
-test "Esc asks again for a score in any round, and no key undoes quitting" {
+test "Esc asks again for an unsaved sentence in any round, and no key undoes quitting" {
   var state = after("the old man the boats.")
   state.press(:right)
   state.press(:escape)
@@ -132,6 +132,20 @@ test "Esc asks again for a score in any round, and no key undoes quitting" {
   state.press(:escape)
   state.type_text(rounds.all[1].solution)
   expect state.mode is :over and state.total_score() == 2
+}
+
+test "a save is due just when a sentence enters the book, even one that scores 0" {
+  var state = after("the old boats fell.")
+  expect state.saving is :due
+  state.note_failed_save("no room")
+  state.type_text(".the old boats fell.the horse fell.")
+  expect state.saving is :failed
+  state.type_text("the old man the boats.")
+  expect state.saving is :due
+  state.note_save()
+  state.type_text("the old like boats.")
+  state.press(:escape)
+  expect state.saving is :done and state.mode is :over
 }
 
 test "the dog is at the end of the sentence after an erasure or a change of round" {

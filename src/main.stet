@@ -30,11 +30,25 @@ fn book_path(named: cli.File?) -> Path {
     else fail settings.invalid("HOME", "there's no home folder, so name a file with --book")
 }
 
+fn save_if_due(edit state: Game, path: Path) {
+  if state.saving is not :due { return }
+  book_file.save(path, state.cards) catch e { return state.note_failed_save("{e.reason}") }
+  state.note_save()
+}
+
+fn save_on_the_way_out(state: Game, path: Path) {
+  if state.saving is :done { return }
+  book_file.save(path, state.cards) catch e { Log.line("hound: couldn't save the book: {e}") }
+}
+
 // Takes over the terminal, runs the view until it ends, and then puts the terminal back.
-fn run_on_screen(edit state: Game) -> ui.Ending {
+fn run_on_screen(edit state: Game, path: Path) -> ui.Ending {
   (ending, received) = terminal.full_screen(time_to_stop, screen => with ScreenIo = screen.io() {
     ui.run(edit state, options, (edit draft, edit provider) => with ui.View = edit provider {
       view.show(edit draft)
+
+      // This comes before the frame is painted, so a win that's on the screen is also on the disk.
+      save_if_due(edit draft, path)
     })
   })
 
@@ -48,10 +62,12 @@ fn main() -> u8 {
   path = book_path(given.book) catch e { return io.report(1, "hound: can't find the book: {e}") }
   saved = book_file.load(path) catch e { return io.report(1, "hound: can't read the book: {e}") }
   var state = Game.new(saved)
-  ending = run_on_screen(edit state) catch e {
+  ending = run_on_screen(edit state, path) catch e {
+    save_on_the_way_out(state, path)
     return io.report(1, "hound: can't use the terminal: {e}")
   }
 
+  save_on_the_way_out(state, path)
   Console.print(
     "Score {state.total_score()}, with {state.rounds_won()} of {state.cards.size} rounds won."
   )

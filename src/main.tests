@@ -23,7 +23,6 @@ test "a round is won, and the score is printed at the end" {
   run_as_written()
   Stdin.after(1s, "the old man the boats.")
   Stdin.after(2s, "\x1b")
-  Stdin.after(3s, "\x1b")
   expect main() == 0 and Stdout.out.ends_with("Score 2, with 1 of 10 rounds won.\n")
 }
 
@@ -31,7 +30,6 @@ test "the printed score counts every round, and a tie isn't counted as won" {
   run_as_written()
   Stdin.after(1s, "the old man the boats.\rthe complex houses the boats.\x1b[C")
   Stdin.after(2s, "\x1b")
-  Stdin.after(3s, "\x1b")
   expect main() == 0 and Stdout.out.ends_with("Score 4, with 1 of 10 rounds won.\n")
 }
 

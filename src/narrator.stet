@@ -15,6 +15,10 @@ pub fn remark(state: Game) -> Run {
     return Run { text: stray_lines_text(count), style: palette.trail }
   }
 
+  if state.mode is :reporting_failed_save(why) {
+    return Run { text: "Couldn't save the book: {why}.", style: palette.wrong }
+  }
+
   if typed.refusal is some(refusal) {
     return Run { text: refusal_text(typed, refusal), style: palette.wrong }
   }

@@ -66,7 +66,9 @@ pub spec fn is_scored(before: Card, after: Card, reader: Hound) -> Bool {
     }
 }
 
-pub fn Card.record(edit self, reader: Hound) {
+// Returns true if the card now has this hound's sentence in place of what it had.
+pub fn Card.record(edit self, reader: Hound) -> Bool {
+  claim result == improves(old self, reader)
   claim @goal == old @goal
   claim is_scored(old self, self, reader)
 
@@ -74,9 +76,9 @@ pub fn Card.record(edit self, reader: Hound) {
   claim @best >= old @best
   claim if old @best >= 0 and reader.retraces.all(words => words == 0) { @best == old @best }
 
-  if @accepts(reader) and @is_beaten_by(reader) {
-    (@best, @sentence) = (reader.distance(), Frozen.of(reader))
-  }
+  if not (@accepts(reader) and @is_beaten_by(reader)) { return false }
+  (@best, @sentence) = (reader.distance(), Frozen.of(reader))
+  true
 }
 
 pub fn Card.accepts(self, reader: Hound) -> Bool {

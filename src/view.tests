@@ -120,7 +120,8 @@ test "a hint gives one more word than the player has found" {
   expect not screen("!t").contains("Hint")
 }
 
-test "Esc asks again before it throws a score away" {
+// Only main saves, so a sentence that scores in these tests stays unsaved.
+test "Esc asks again while a sentence is unsaved" {
   expect play(escape).0.mode is :over
   expect screen("the old man the boats.{escape}").contains("Press Esc again")
   var (state, _) = play("the old man the boats.{escape}")

@@ -20,6 +20,7 @@ fn main() {
     output: :terminal,
     rows: 24,
     columns: 80,
+    settings: [exec.EnvVar { name: "HOME", value: "." }],
     input_permit: exec.any_input(),
   }
 
@@ -42,8 +43,6 @@ fn main() {
   terminal.add("{thing} that raced {thing} like {thing} raced {thing} like {thing} ".bytes)
   wait_for(terminal, edit screen, "Next: full stop")
 
-  terminal.add("\x1b".bytes)
-  wait_for(terminal, edit screen, "Press Esc again")
   terminal.add("\x1b".bytes)
 
   // Read to the end, since it can't end while the terminal's buffer is full.
