@@ -1,8 +1,8 @@
 // These tests run whole games, as processes on one simulated machine.
 import extra/tui
 import server/scenarios {
-  CommandResult, HostProcess, becomes_true, read_file, read_file_bytes, run_command, start_command,
-  write_file,
+  HostProcess, becomes_true, read_file, read_file_bytes, run_command, set_disk_fault, wait,
+  start_command, write_file,
 }
 import ./main as program
 import ./player { escape, right }
@@ -196,5 +196,89 @@ test "a file that has stopped being text isn't overwritten, and quitting says so
     expect game.quit() == "Score 2, with 1 of 10 rounds won."
       and read_file_bytes(home_book) == [0xe9]
     expect game.process.terminal_output().contains("hound: couldn't save the book: ")
+  })
+}
+
+test "two games share a book" with scenarios {
+  at_home(() => {
+    (first, second) = (start_game(), start_game())
+    first.press("the old man the boats.", "Round won!")
+    second.press("the old like boats.", "you need 2")
+    second.press("{right}{right}the horse raced past the barn fell.", "Round won!")
+    expect read_file(home_book) == harbor + farm
+
+    shown = start_game().screen()
+    expect shown.contains("Round 2:") and shown.contains("Score 6")
+  })
+}
+
+test "a save keeps the file's sentence on a tie, and a line that was added meanwhile"
+    with scenarios {
+  at_home(() => {
+    game = start_game()
+    write_file(home_book, "to try: ducks\n{harbor}")
+    game.press("the old ship the boats.", "Round won!")
+    expect read_file(home_book) == "{harbor}to try: ducks\n"
+  })
+}
+
+test "games that save at the same moment lose nothing, in any order" with scenarios {
+  at_home(() => {
+    (first, second, third) = (start_game(), start_game(), start_game())
+    first.press("the old man the boats ", "Next:")
+    second.press("the old like boats ", "✓boats")
+    third.press("{right}{right}the horse raced past the barn fell ", "✓fell")
+    simulate(only: [], () => {
+      for game in [first, second, third] { game.process.type_text(".") }
+      wait(10s)
+    })
+
+    expect read_file(home_book) == harbor + farm
+  })
+}
+
+test "whatever fails in a save, the file is the old book or the new" with scenarios {
+  at_home(() => {
+    before = "1: the old like boats.\n{farm}a note\n"
+    write_file(home_book, before)
+    game = start_game()
+    game.press("the old man the boats ", "Next:")
+    simulate(() => {
+      game.process.type_text(".")
+      wait(1s)
+    })
+
+    after = "{harbor}{farm}a note\n"
+    if game.screen().contains("Round won!") {
+      expect read_file(home_book) == after
+    } else {
+      expect [before, after].any(text => read_file(home_book) == text)
+    }
+  })
+}
+
+test "a signal in the middle of a save doesn't lose the sentence" with scenarios {
+  at_home(() => {
+    game = start_game()
+    set_disk_fault(:slow(500ms))
+    game.process.type_text("the old man the boats.")
+    wait(200ms)
+    game.process.signal(:term)
+    expect game.process.wait_for_exit(10s) is not none and read_file(home_book) == harbor
+  })
+}
+
+test "a game whose save is stuck doesn't stop another from playing" with scenarios {
+  at_home(() => {
+    (first, second) = (start_game(), start_game())
+    set_disk_fault(:slow(10s))
+    first.process.type_text("the old man the boats.")
+    wait(1s)
+    second.press("{right}{right}the horse raced past the barn fell.", "Couldn't save the book")
+    set_disk_fault(:ok)
+    wait(30s)
+    second.press(escape, "Press Esc again")
+    expect second.quit() == "Score 4, with 1 of 10 rounds won."
+    expect read_file(home_book) == harbor + farm
   })
 }
