@@ -10,6 +10,7 @@ import ./score { Card }
 pub type Mode =
   | playing
   | reading_help
+  | reading_book(chosen: Size)
   | over
   // These only change the narrator's line, and last until the next key.
   | hinting
@@ -36,6 +37,7 @@ pub type Game {
 }
   claim @cards.size == rounds.all.size and @attempts.size == @cards.size
   claim @round_index < @cards.size
+  claim if @mode is :reading_book(chosen) { chosen < @cards.size }
 
   // Each round is scored by its own goal.
   claim every index, card in @cards { card.goal == rounds.all[index].goal }
@@ -84,6 +86,10 @@ pub fn Game.typed(self) -> read Attempt { @attempts[@round_index] }
 pub fn Game.total_score(self) -> Int { @cards.sum(card => card.best) }
 pub fn Game.rounds_won(self) -> Size { @cards.count(card => card.is_won()) }
 
+pub fn Game.summary(self) -> Text {
+  "Score {@total_score()}, with {@rounds_won()} of {@cards.size} rounds won."
+}
+
 // Returns the first round that isn't won yet, going on from this one and wrapping around.
 pub fn Game.next_unwon_round(self) -> Size? {
   claim (result is none) == every card in @cards { card.is_won() }
@@ -105,7 +111,7 @@ pub fn Game.next_unwon_round(self) -> Size? {
 
 // This key ends the sentence on the screen, if the hound can take a full stop there.
 pub spec fn Game.is_full_stop(self, event: Event) -> Bool {
-  @mode is not :reading_help | :over and match event {
+  @mode is not :reading_help | :reading_book(_) | :over and match event {
     :key(:char('.'), :plain | :shift) => true
     :key(:enter, :plain) => not @typed().is_finished()
     else => false
@@ -123,6 +129,7 @@ pub fn Game.handle(edit self, event: Event) -> Bool {
   }
 
   if @mode is :over { return true }
+  if @mode is :reading_book(chosen) { return @handle_in_book(event, chosen) }
 
   // Ctrl-C and Ctrl-Z have to reach the terminal's own handling, even from the help.
   if @mode is :reading_help and event is not :key(:char('c' | 'z'), :ctrl) {
@@ -136,6 +143,7 @@ pub fn Game.handle(edit self, event: Event) -> Bool {
     :key(:escape, _) => @mode = mode.after_escape(@saving)
     :key(:char('?'), :plain | :shift) => @mode = :reading_help
     :key(:char('!'), :plain | :shift) => @mode = :hinting
+    :key(:char('#'), :plain | :shift) => @mode = :reading_book(@round_index)
     :key(:char(char), :plain | :shift) => @type_char(char)
     :paste(text) => for char in text.chars { @type_char(char) }
     :key(:enter, :plain) => if typed.is_finished() { @go_on() } else { @type_char('.') }
@@ -149,6 +157,17 @@ pub fn Game.handle(edit self, event: Event) -> Bool {
   }
 
   @dog.notice_erasing(@attempts[@round_index].hound)
+  true
+}
+
+fn Game.handle_in_book(edit self, event: Event, chosen: Size) -> Bool {
+  match event {
+    :key(:down, :plain) => @mode = :reading_book((chosen + 1) % @cards.size)
+    :key(:up, :plain) => @mode = :reading_book((chosen - 1).floor_mod(@cards.size))
+    :key(:escape, _) | :key(:char('#'), :plain | :shift) => @mode = :playing
+    else => return false
+  }
+
   true
 }
 

@@ -21,10 +21,13 @@ const keys = [
   ("Space", "end a word"),
   ("Tab", "complete a word"),
   ("Enter .", "end the sentence"),
+  ("Backspace", "erase a letter"),
   ("Ctrl-W", "erase a word"),
   ("Ctrl-U", "erase the sentence"),
   ("← →", "change round"),
+  ("#", "open the book"),
   ("!", "get a hint"),
+  ("Esc", "quit"),
 ]
 
 const right_column = 49
@@ -46,9 +49,9 @@ pub fn draw(edit frame: Frame) {
   }
 
   for index, (key, action) in keys {
-    frame.put(right_column, top + marks.size + 1 + index, key.pad_end(9), palette.key)
+    frame.put(right_column, top + marks.size + 1 + index, key.pad_end(11), palette.key)
     frame.append(action, palette.plain)
   }
 
-  frame.put(1, top + Role.all.size + 1, "Press any key to go back.", palette.faint)
+  frame.put(1, top + marks.size + 1 + keys.size, "Press any key to go back.", palette.faint)
 }

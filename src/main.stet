@@ -68,9 +68,7 @@ fn main() -> u8 {
   }
 
   save_on_the_way_out(state, path)
-  Console.print(
-    "Score {state.total_score()}, with {state.rounds_won()} of {state.cards.size} rounds won."
-  )
+  Console.print(state.summary())
   match ending {
     :quit => 0
     :interrupted => 130  // as a shell reports Ctrl-C

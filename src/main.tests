@@ -33,9 +33,9 @@ test "the printed score counts every round, and a tie isn't counted as won" {
   expect main() == 0 and Stdout.out.ends_with("Score 4, with 1 of 10 rounds won.\n")
 }
 
-test "Ctrl-C works from the help too" {
+test "Ctrl-C works from the help and the book too" {
   run_as_written()
-  Stdin.after(1s, "?\x03")
+  Stdin.after(1s, each("?\x03", "#\x03"))
   expect main() == 130
 }
 

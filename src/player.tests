@@ -1,6 +1,7 @@
 // A player for the tests, who presses keys and sees only the screen.
 import extra/term_ui as ui
 import extra/tui { Frame }
+import ./book { Book }
 import ./game { Game }
 import ./view
 
@@ -8,15 +9,20 @@ pub const backspace = "\x7f"
 pub const escape = "\x1b"
 pub const ctrl_u = "\x15"
 pub const ctrl_w = "\x17"
+pub const up = "\x1b[A"
+pub const down = "\x1b[B"
 pub const left = "\x1b[D"
 pub const right = "\x1b[C"
 
 // A Session runs the view with no terminal.
 pub type Player { state: Game, session: ui.Session }
 
-pub fn Player.new() -> Player {
-  Player { state: Game.new(), session: ui.Session.new((80, 24)) }
+// `saved` is the text of the book that the game starts from.
+pub fn Player.new(saved: Str = "", rows: Int = 24) -> Player {
+  Player { state: Game.new(Book.from_text(saved)), session: ui.Session.new((80, rows)) }
 }
+
+pub fn Player.has_quit(self) -> Bool { @session.has_quit() }
 
 // Returns what the screen shows after these keys.
 pub fn Player.press(edit self, keys: Str) -> Frame {

@@ -154,6 +154,20 @@ test "the smallest screen still has the whole guide, each tip and the whole help
   expect render(edit session, edit state).contains("Press any key")
 }
 
+test "the smallest screen has the whole key line, and each key in the help" {
+  var tester = player.Player.new(rows: min_rows)
+  expect tester.press("").text().contains("←→ round  # book  ! hint  ? help  Esc quit")
+  shown = tester.press("?").text().words().list().join(" ")
+  for key in [
+    "Backspace erase a letter",
+    "Ctrl-U erase the sentence",
+    "# open the book",
+    "Esc quit",
+  ] {
+    expect shown.contains(key)
+  }
+}
+
 test "a window that's too small keeps the sentence from stray keys" {
   var (state, _) = play("the old man the boats "), session = ui.Session.new((70, 20))
   session.send_keys(each(ctrl_u, "."))
