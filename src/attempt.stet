@@ -17,7 +17,7 @@ pub type Attempt {
 
 pub fn Attempt.new() -> Attempt { Attempt.after(Hound.new(), "") }
 
-fn Attempt.after(take reader: Hound, draft: Str) -> Attempt {
+pub fn Attempt.after(take reader: Hound, draft: Str) -> Attempt {
   Attempt { next_roles: reader.next_roles(), hound: reader, draft }
 }
 

@@ -5,7 +5,7 @@ import server/scenarios {
   start_command, write_file,
 }
 import ./main as program
-import ./player { escape, right }
+import ./player { ctrl_w, down, escape, left, right }
 import ./rounds
 
 const home_book = "/home/ann/.hound-book"
@@ -150,6 +150,27 @@ test "a save tidies the file, and keeps the lines that don't count" with scenari
       1: the old man the boats fell.
 
       """
+  })
+}
+
+test "a replay runs the dog through its turn, and leaves the score and the file alone"
+    with scenarios {
+  at_home(() => {
+    // A save would put these lines in order.
+    write_file(home_book, farm + harbor)
+    game = start_game()
+    game.press("the complex #{down}\r", "Round 3:")
+    for text in ["Distance 4", "Best 4", "Score 6", "Round won!"] {
+      expect game.screen().contains(text)
+    }
+
+    game.press("", "o_ ° U)")  // This is the dog, facing back.
+    game.press(ctrl_w, "“fell” sends him back 4 words")
+    game.press(".", "Round won!")
+    game.press(left, "Round 2:")
+    expect game.screen().contains("the  complex") and game.screen().contains("✓complex")
+    expect game.quit() == "Score 6, with 2 of 10 rounds won."
+      and read_file(home_book) == farm + harbor
   })
 }
 

@@ -23,7 +23,7 @@ test "the page lists every round, and gives the total" {
     "8 The river no 0 7 none yet",
     "9 The manhunt no 0 10 none yet",
     "10 Open country no 0 14 none yet",
-    "↑↓ choose Esc back",
+    "↑↓ choose Enter replay Esc back",
   ]
 }
 
@@ -58,4 +58,19 @@ test "Esc and # go back with nothing changed, whatever was typed or pasted on th
 test "# is ignored in a paste, and only closes the help" {
   expect after("\x1b[200~the old# man the boats.#\x1b[201~").text().contains("Round won!")
   expect after("?#").text().contains("Grammar")
+}
+
+test "Enter puts the book's sentence in place of what was typed, to be changed as if typed" {
+  var replayer = Player.new("1: the old man the boats.")
+  var typist = Player.new("1: the old man the boats.")
+  _ = replayer.press("{left}the horse ca {right}#{up}\r")
+  _ = typist.press("{left}the old man the boats.")
+  for keys in ["", backspace, "near the barn.", "{ctrl_w}{ctrl_w}", ctrl_u] {
+    expect replayer.press(keys).text() == typist.press(keys).text()
+  }
+}
+
+test "for a round with no sentence, Enter just goes there" {
+  expect after("{right}the complex hou{left}#{down}\r").text()
+    == after("{right}the complex hou{left}{right}").text()
 }

@@ -42,14 +42,27 @@ pub type Game {
   // Each round is scored by its own goal.
   claim every index, card in @cards { card.goal == rounds.all[index].goal }
 
-  // Nothing changes the score or the sentence of a round that wasn't on the screen.
+  // Nothing changes the score of a round that wasn't on the screen. Nor does anything change what's
+  // typed there, but a replay from the book.
   claim every method {
     every index in 0..@cards.size {
       if index != old @round_index {
-        @cards[index] == (old @cards)[index] and @attempts[index] == (old @attempts)[index]
+        @cards[index] == (old @cards)[index]
+          and (@attempts[index] == (old @attempts)[index]
+            or (index == @round_index and @is_replaying()))
       }
     }
   }
+
+  // Only a better sentence ever replaces one in the book.
+  claim every method {
+    every index in 0..@cards.size {
+      score.is_kept_or_bettered((old @cards)[index], @cards[index])
+    }
+  }
+
+  // No sentence enters the book without a save falling due.
+  claim every method { @cards == old @cards or @saving is :due }
 
   // Nothing takes points away, or a win.
   claim every method {
@@ -109,6 +122,11 @@ pub fn Game.next_unwon_round(self) -> Size? {
   none
 }
 
+// What's typed in this round is just its sentence from the book.
+pub spec fn Game.is_replaying(self) -> Bool {
+  @card().sentence is some(reader) and @typed().hound == reader and @typed().draft.is_empty()
+}
+
 // This key ends the sentence on the screen, if the hound can take a full stop there.
 pub spec fn Game.is_full_stop(self, event: Event) -> Bool {
   @mode is not :reading_help | :reading_book(_) | :over and match event {
@@ -126,6 +144,31 @@ pub fn Game.handle(edit self, event: Event) -> Bool {
     @round_index == old @round_index and score.is_scored((old self).card(), @card(), @typed().hound)
   } else {
     event is :paste(_) or @cards == old @cards
+  }
+
+  // Looking at the book or replaying from it changes no score, and brings on no save.
+  claim if old @mode is :reading_book(_) or event is :key(:char('#'), _) {
+    @cards == old @cards and @saving == old @saving
+  }
+
+  // On its page, only Enter changes the round or what's typed, and only in the round that's chosen.
+  claim if old @mode is :reading_book(chosen) {
+    if event is :key(:enter, :plain) {
+      @round_index == chosen
+        and (if @card().sentence is none { @attempts == old @attempts } else { @is_replaying() })
+        and every index in 0..@cards.size {
+          index == chosen or @attempts[index] == (old @attempts)[index]
+        }
+    } else {
+      @round_index == old @round_index and @attempts == old @attempts
+    }
+  }
+
+  // No other key changes what's typed in another round.
+  claim if old @mode is not :reading_book(_) {
+    every index in 0..@cards.size {
+      index == old @round_index or @attempts[index] == (old @attempts)[index]
+    }
   }
 
   if @mode is :over { return true }
@@ -164,6 +207,7 @@ fn Game.handle_in_book(edit self, event: Event, chosen: Size) -> Bool {
   match event {
     :key(:down, :plain) => @mode = :reading_book((chosen + 1) % @cards.size)
     :key(:up, :plain) => @mode = :reading_book((chosen - 1).floor_mod(@cards.size))
+    :key(:enter, :plain) => @replay(chosen)
     :key(:escape, _) | :key(:char('#'), :plain | :shift) => @mode = :playing
     else => return false
   }
@@ -197,6 +241,16 @@ pub fn Game.note_failed_save(edit self, why: Str) {
 fn Game.visit(edit self, index: Size) {
   @round_index = index
   @dog = Dog.at_end(@attempts[index].hound)
+}
+
+// The sentence isn't scored again, since its card already has it.
+fn Game.replay(edit self, index: Size) {
+  @mode = :playing
+  @visit(index)
+  if @cards[index].sentence is some(reader) {
+    @attempts[index] = Attempt.after(reader, "")
+    @dog = Dog.at_end(Hound.new())
+  }
 }
 
 fn Game.type_char(edit self, char: Char) {

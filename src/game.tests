@@ -159,6 +159,16 @@ test "the dog is at the end of the sentence after an erasure or a change of roun
   expect state.dog.position == 17
 }
 
+test "a replay starts the dog again, and doesn't retry a save that failed" {
+  var state = after("the old man the boats.")
+  while state.dog.is_running(state.typed().hound) { state.move_dog() }
+  state.note_failed_save("no room")
+  state.press(:char('#'))
+  state.press(:enter)
+  expect state.dog == after("the old man the boats.").dog and state.dog.position == 0
+  expect state.saving is :failed
+}
+
 test "the dog runs a pasted sentence from its start, when it replaces a finished one" {
   var state = after("the horse fell.")
   while state.dog.is_running(state.typed().hound) { state.move_dog() }

@@ -54,6 +54,12 @@ pub spec fn improves(card: Card, reader: Hound) -> Bool {
   qualifies(card.goal, reader) and if card.sentence is some(kept) { is_better(reader, kept) }
 }
 
+pub spec fn is_kept_or_bettered(before: Card, after: Card) -> Bool {
+  if before.sentence is some(kept) {
+    after == before or (after.sentence is some(now) and is_better(now, kept))
+  }
+}
+
 // The card goes from `before` to `after` when this hound's sentence is ended.
 pub spec fn is_scored(before: Card, after: Card, reader: Hound) -> Bool {
   earned = if qualifies(before.goal, reader) { reader.retraces.sum() } else { before.best }

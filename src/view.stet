@@ -26,7 +26,7 @@ const round_keys = [
   ("Esc", "quit"),
 ]
 
-const book_keys = [("↑↓", "choose"), ("Esc", "back")]
+const book_keys = [("↑↓", "choose"), ("Enter", "replay"), ("Esc", "back")]
 
 pub fn show(edit state: Game) {
   if state.dog.is_running(state.typed().hound) and ui.every("run", dog.tick) { state.move_dog() }
