@@ -60,6 +60,19 @@ fn read_line(line: Str) -> (Size, Hound)? {
 pub fn Book.merge(edit self, cards: [Card]) {
   require cards.size == @cards.size
 
+  // A round takes the game's sentence just when that's better, so a tie leaves the book's.
+  claim every index, card in cards {
+    if card.sentence is some(reader) and score.improves((old @cards)[index], reader) {
+      @cards[index].sentence == card.sentence
+    } else {
+      @cards[index] == (old @cards)[index]
+    }
+  }
+
+  // Whatever the game brings, nothing that was in the book is lost but to a better sentence.
+  claim every index, card in old @cards { score.is_kept_or_bettered(card, @cards[index]) }
+  claim @stray_lines == old @stray_lines
+
   for index, card in cards {
     if card.sentence is some(reader) { _ = @cards[index].record(reader) }
   }

@@ -31,6 +31,8 @@ fn book_path(named: cli.File?) -> Path {
 }
 
 fn save_if_due(edit state: Game, path: Path) {
+  claim if old state.saving is not :due { book_file.save never called }
+
   if state.saving is not :due { return }
   book_file.save(path, state.cards) catch e { return state.note_failed_save("{e.reason}") }
   state.note_save()
