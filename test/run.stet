@@ -13,7 +13,8 @@ fn wait_for(terminal: net.Conn, edit screen: tui.Pane, text: Str) {
   }
 }
 
-fn main() {
+// Runs one game to its end. Its home is the folder that this script runs in, which starts empty.
+fn run_game<E>(play: fn(net.Conn, edit tui.Pane) fails E) {
   program = settings.program("PROGRAM") else panic("PROGRAM isn't set")
   options = exec.Start {
     input: :terminal,
@@ -27,6 +28,15 @@ fn main() {
   :started(child) = exec.start(program, options) else panic("it didn't start")
   terminal = Exec.stream(child, :input) else panic("it has no terminal")
   var screen = tui.Pane.new(80, 24, 0)
+  play(terminal, edit screen)
+  terminal.add("\x1b".bytes)
+
+  // Read to the end, since it can't end while the terminal's buffer is full.
+  while tasks.limit_waits(10s, () => terminal.next()) is not none {}
+  if not exec.wait_for_end(child) is :exited(0) { panic("it didn't end cleanly") }
+}
+
+fn first_game(terminal: net.Conn, edit screen: tui.Pane) {
   wait_for(terminal, edit screen, "Grammar")
   terminal.add("the old man the boats.".bytes)
   wait_for(terminal, edit screen, "He retraced 2 words. Round won!")
@@ -43,9 +53,21 @@ fn main() {
   terminal.add("{thing} that raced {thing} like {thing} raced {thing} like {thing} ".bytes)
   wait_for(terminal, edit screen, "Next: full stop")
 
-  terminal.add("\x1b".bytes)
+  // With "houses" in it, the longest sentence scores, and goes into the book.
+  terminal.add("\x17houses.".bytes)
+  wait_for(terminal, edit screen, "you need 3")
+}
 
-  // Read to the end, since it can't end while the terminal's buffer is full.
-  while tasks.limit_waits(10s, () => terminal.next()) is not none {}
-  if not exec.wait_for_end(child) is :exited(0) { panic("it didn't end cleanly") }
+fn second_game(terminal: net.Conn, edit screen: tui.Pane) {
+  wait_for(terminal, edit screen, "Round 2")
+  terminal.add("#".bytes)
+  wait_for(terminal, edit screen, "the old man the boats.")
+  wait_for(terminal, edit screen, "houses.")
+  terminal.add("\r".bytes)
+  wait_for(terminal, edit screen, "you need 3")
+}
+
+fn main() {
+  run_game(first_game)
+  run_game(second_game)
 }
