@@ -4,6 +4,8 @@
 - **Should a line of the book count if more words follow its sentence?** We say no. A line is one
   sentence, and counting the first would erase the rest at the next save.
 - **Should a line of the book count without its full stop?** We say no, as for a paste.
+- **Is there "no home folder" if HOME names one that doesn't exist?** We say no: only if HOME is unset
+  or empty. Looking would need access to the whole folder, so the game plays, and its saves fail.
 
 ## Rules that must always hold
 1. A sentence scores only if the grammar on the screen reads all of it, and it has the round's

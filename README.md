@@ -28,9 +28,17 @@ bright.
 | Full stop, Enter | Ends the sentence. Enter again moves on if the round is won, and otherwise clears it |
 | Backspace, Ctrl-W, Ctrl-U | Erases a letter, a word or the sentence |
 | ← → | Changes round |
+| # | Opens the book. There, ↑ and ↓ choose a round, Enter replays its sentence, and Esc goes back |
 | ! | Gives away a winning sentence, up to one word more than you've typed of it |
 | ? | Explains the rules, the roles and the trails |
 | Esc | Quits |
+
+Your best sentence in each round is saved at once in the book, and the next game starts from it. The
+book is `.hound-book` in your home folder, or the file that `--book FILE` names. It's plain text,
+which you may edit, and two games can share it.
+
+    1: the old man the boats.
+    3: the horse raced past the barn fell.
 
 ## What's proved
 The hound:
@@ -46,20 +54,31 @@ The hound:
 - Until the full stop, the words that the game offers next are just those that he would read.
 
 The score:
-- Every round starts at 0, and its best only ever comes from a sentence that the grammar reads
-  completely and that has that round's required words.
+- Whatever the file holds, a round's best is the distance of the sentence that it keeps, or 0 if it
+  has none. The grammar reads that sentence completely, and it has the round's required words.
 - When a full stop or Enter ends such a sentence, the round keeps the larger of its old best and the
   number of words retraced. The round is won then if that number is more than the distance to beat,
   and a tie isn't enough. No other key scores or wins anything.
-- No key or paste changes the score or the sentence of any round but the one being played, lowers
-  a best, or takes a win away.
+- No key or paste changes the score of any round but the one being played, lowers a best, or takes a
+  win away. Only a replay changes what's typed in another round.
 - While the game is hidden, no key or paste changes any score or sentence. That it counts as hidden
   whenever the window is too small is only tested.
 - The search for the next round to play finds one that isn't won, unless they all are.
 
+The book:
+- A sentence that a full stop or Enter scores enters the book just if its round has none, or it's
+  better: a longer distance, and then fewer words. No key or paste replaces one with any but a
+  better one, and a save falls due whenever one enters.
+- A game starts with its book's sentences, in the first round that isn't won, or round 1 if all are.
+- A save's merge takes the game's sentence in just the rounds where the file's book has none or a
+  worse one, and keeps the lines that don't count. Reading and writing the file are only tested.
+- Opening the book's page, and any key or paste on it, changes no score and brings on no save. Only
+  Enter there changes what's typed, by putting the chosen round's own sentence in that round.
+
 The proofs are about the game's state and its own tables of grammar and words. They stop short of
-the screen, and of turning letters into words. They don't rule out a panic: indexes and sums are
-checked at run time, and so is that the hound can reread the words that are left after an erasure.
+the screen, of the file, and of turning letters into words. They don't rule out a panic: indexes and
+sums are checked at run time, and so is that the hound can reread the words that are left after an
+erasure.
 
 ## What's only tested
 Most of these are compared with a plain model, which works from the displayed grammar and word list.
@@ -75,7 +94,13 @@ Most of these are compared with a plain model, which works from the displayed gr
   in every reading.
 - That letters become the right words, and that pasting words and full stops does just what typing
   them would.
-- That Esc warns before it throws a score away, and the other keys, the hints and the dog.
+- That each line of the file earns what typing it would, that the best of a round is the one kept,
+  and that the rest of the file is written back as the rules say.
+- That a save happens before its win is shown, and that the file is whole and loses nothing through
+  a kill, a power cut, a failing disk, a signal or several games saving at once.
+- That a failed save is reported and tried again, and that a book that can't be read stops the game.
+- What the book's page shows, and that the dog runs a replay from its first word.
+- That Esc warns while a sentence is unsaved, and the other keys, the hints and the dog.
 
 ## The code
 | In src/ | What it has |
@@ -83,5 +108,6 @@ Most of these are compared with a plain model, which works from the displayed gr
 | grammar, vocabulary, rounds | The game's content |
 | parser, hound, score | The rules, and their claims. The hound's lemmas are in proofs/ |
 | attempt, game | The sentence that's being typed, and what each key does, with their claims |
-| view, scoreboard, field, trails, dog, narrator, guide, help, columns, palette | The screen |
+| book, book_file | The book's text and the merging of two books, and its file |
+| view, scoreboard, field, trails, dog, narrator, guide, help, book_page, columns, palette | The screen |
 | model.tests, player.tests | The plain model, and a player who sees only the screen, for the tests |
