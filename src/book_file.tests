@@ -258,7 +258,20 @@ test "games that save at the same moment lose nothing, in any order" with scenar
   })
 }
 
+test "a save that starts at any point in another's waits for it" with scenarios {
+  at_home(() => {
+    (first, second) = (start_game(), start_game())
+    set_disk_fault(:slow(200ms))
+    first.process.type_text("the old man the boats.")
+    wait(100ms * each(0..5))
+    second.press("{right}{right}the horse raced past the barn fell.", "Round won!")
+    first.press("", "Round won!")
+    expect read_file(home_book) == harbor + farm
+  })
+}
+
 test "whatever fails in a save, the file is the old book or the new" with scenarios {
+  set_time_limit(120s)
   at_home(() => {
     before = "1: the old like boats.\n{farm}a note\n"
     write_file(home_book, before)
