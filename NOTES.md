@@ -1,11 +1,9 @@
 # Notes
 
 ## Open questions about the spec
-- **Should a line of the book count if more words follow its sentence?** We say no. A line is one
-  sentence, and counting the first would erase the rest at the next save.
-- **Should a line of the book count without its full stop?** We say no, as for a paste.
-- **Is there "no home folder" if HOME names one that doesn't exist?** We say no: only if HOME is unset
-  or empty. Looking would need access to the whole folder, so the game plays, and its saves fail.
+- **Should `--beat` take a number that no sentence can beat?** We say no, since every round has to be
+  winnable (rule 6). The longest distance in each round is 28, so the game can use 0 to 27, and
+  refuses 28 or more as it does -1.
 
 ## Rules that must always hold
 1. A sentence scores only if the grammar on the screen reads all of it, and it has the round's
@@ -21,6 +19,9 @@
    with two games open.
 8. Whatever the file holds, each round's best is just what typing its sentence there would score.
 9. Looking at the book or replaying from it never changes a score or the file.
+10. A round counts as won just when its best is more than the distance to beat that the screen shows
+    for it.
+11. `--beat` never changes a sentence's distance, the score, or which sentences the book keeps.
 
 ## Other rules that a player would notice
 - A sentence needn't make sense: "the old ship the barn boats." wins like anything else.
@@ -57,9 +58,12 @@
 - Its file has a line for each round that has a sentence, in round order, and no scores.
 - A missing file is an empty book. If the file can't be read as text, or there's no home folder and
   no `--book`, the game says why on standard error, and exits with 1 without playing.
+- There's no home folder only if HOME is unset or empty. If it names a folder that doesn't exist, the
+  game plays, and its saves fail.
 - Each line earns what its one sentence would if typed in that round, so capitals, extra white space
   and the marks that a paste ignores don't matter. Nor do blank lines. Of several lines that score
   in one round, only the best is kept.
+- A line doesn't count without its full stop, or if more words follow its sentence.
 - A line that wouldn't score stays in the file unchanged, after the rest. The narrator counts those
   until the first key.
 - Play starts in the first round that isn't won, or round 1 if all are, with nothing typed.
@@ -74,3 +78,13 @@
   round. The chosen sentence is always shown whole, and the others may be cut with "…".
 - Enter there goes to the chosen round, and puts its sentence, if it has one, in place of what was
   typed. The dog runs it from the first word. Esc or # goes back, and typing and pasting do nothing.
+
+### Raising the distance to beat
+- `--beat N` raises the distance to beat to N in each round whose own is lower, for that game only.
+  The file doesn't record it.
+- All that shows or depends on the distance to beat follows it, so a round that the book wins in an
+  ordinary game may be open again.
+- In a round that was raised, won or not, ! says "No hints in a raised round." until the next key. A
+  round whose own distance is N or more wasn't raised, and keeps its hints. Every round keeps its tip.
+- If N is missing, or isn't a whole number from 0 to 27, the game says why on standard error, and
+  exits with 2 without playing or touching the book.
