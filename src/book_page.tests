@@ -74,3 +74,26 @@ test "for a round with no sentence, Enter just goes there" {
   expect after("{right}the complex hou{left}#{down}\r").text()
     == after("{right}the complex hou{left}{right}").text()
 }
+
+test "the page gives the raised distances to beat, and counts the wins by them" {
+  var tester = Player.new(
+    "1: the boats sailed past the old barn fell.\n3: the horse raced past the old barn hounds fell.",
+    beat: 5,
+  )
+  expect tester.press("#").text().lines().map(row => spaced(row)).filter(row => row != "") == [
+    "THE BOOK OF BEST SENTENCES Score 11, with 1 of 10 rounds won.",
+    "Round Won Best To beat Sentence",
+    "› 1 The harbor no 5 5 the boats sailed past the old barn",
+    "fell.",
+    "2 The estate no 0 5 none yet",
+    "3 The farm yes 6 5 the horse raced past the old barn ho…",
+    "4 The school no 0 5 none yet",
+    "5 The pond no 0 5 none yet",
+    "6 The coast no 0 5 none yet",
+    "7 The lighthouse no 0 6 none yet",
+    "8 The river no 0 7 none yet",
+    "9 The manhunt no 0 10 none yet",
+    "10 Open country no 0 14 none yet",
+    "↑↓ choose Enter replay Esc back",
+  ]
+}

@@ -33,14 +33,23 @@ pub type Game {
   pub readonly cards: List<Card>,
   pub readonly saving: Saving = :done,
   pub readonly dog: Dog,
+  // The least distance to beat, which the player chose for this game.
+  beat: Size,
   attempts: List<Attempt>,
 }
   claim @cards.size == rounds.all.size and @attempts.size == @cards.size
   claim @round_index < @cards.size
   claim if @mode is :reading_book(chosen) { chosen < @cards.size }
 
-  // Each round is scored by its own goal.
-  claim every index, card in @cards { card.goal == rounds.all[index].goal }
+  // Each round is scored by its own goal, but for a distance to beat that was lower than the
+  // player's.
+  claim every index, card in @cards {
+    own = rounds.all[index].goal
+    card.goal.required == own.required
+      and card.goal.to_beat == if own.to_beat < @beat { @beat } else { own.to_beat }
+  }
+
+  claim every method { @beat == old @beat }
 
   // Nothing changes the score of a round that wasn't on the screen. Nor does anything change what's
   // typed there, but a replay from the book.
@@ -72,22 +81,30 @@ pub type Game {
     }
   }
 
-pub fn Game.new(saved: Book = Book.new()) -> Game {
-  claim result.cards == saved.cards
+pub fn Game.new(saved: Book = Book.new(), beat: Size = 0) -> Game {
+  claim result.beat == beat
+  claim if beat == 0 { result.cards == saved.cards }
 
-  // Play starts in the first round that isn't won, or in the first of all if they all are.
-  claim if every card in saved.cards { card.is_won() } {
-    result.round_index == 0
-  } else {
-    not result.card().is_won() and every at in 0..result.round_index { saved.cards[at].is_won() }
+  // However high the player aims, the game starts with the book's sentences and its score.
+  claim every index, card in saved.cards {
+    result.cards[index].sentence == card.sentence and result.cards[index].best == card.best
   }
 
+  // Play starts in the first round that isn't won, or in the first of all if they all are.
+  claim if every card in result.cards { card.is_won() } {
+    result.round_index == 0
+  } else {
+    not result.card().is_won() and every at in 0..result.round_index { result.cards[at].is_won() }
+  }
+
+  cards = saved.cards.map(card => card.raised_to(beat))
   strays = saved.stray_lines.size
   Game {
     mode: if strays > 0 { :counting_stray_lines(strays) } else { :playing },
-    round_index: saved.cards.find_where(card => not card.is_won()) else 0,
-    cards: saved.cards,
+    round_index: cards.find_where(card => not card.is_won()) else 0,
+    cards,
     dog: Dog.at_end(Hound.new()),
+    beat,
     attempts: List.filled(rounds.all.size, Attempt.new()),
   }
 }

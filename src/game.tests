@@ -124,6 +124,25 @@ test "Enter skips the rounds that are won" {
   expect state.round_index == 2
 }
 
+test "a tie with a raised distance scores but doesn't win, and one more does" {
+  var state = Game.new(beat: 4)
+  state.press(:right)
+  state.press(:right)
+  state.type_text("the horse raced past the barn fell.")
+  expect state.total_score() == 4 and not state.card().is_won()
+  state.type_text("the horse raced past the old barn fell.")
+  expect state.total_score() == 5 and state.card().is_won()
+  state.press(:enter)
+  expect state.round_index == 3
+}
+
+test "Enter goes on to a round that the book wins only in an ordinary game" {
+  var state = Game.new(Book.from_text("2: the complex houses the young."), beat: 3)
+  state.type_text("the boats sailed past the old barn fell.")
+  state.press(:enter)
+  expect state.round_index == 1 and state.card().best == 3
+}
+
 test "Esc asks again for an unsaved sentence in any round, and no key undoes quitting" {
   var state = after("the old man the boats.")
   state.press(:right)

@@ -18,8 +18,8 @@ pub const right = "\x1b[C"
 pub type Player { state: Game, session: ui.Session }
 
 // `saved` is the text of the book that the game starts from.
-pub fn Player.new(saved: Str = "", rows: Int = 24) -> Player {
-  Player { state: Game.new(Book.from_text(saved)), session: ui.Session.new((80, rows)) }
+pub fn Player.new(saved: Str = "", rows: Int = 24, beat: Size = 0) -> Player {
+  Player { state: Game.new(Book.from_text(saved), beat), session: ui.Session.new((80, rows)) }
 }
 
 pub fn Player.has_quit(self) -> Bool { @session.has_quit() }
@@ -32,7 +32,7 @@ pub fn Player.press(edit self, keys: Str) -> Frame {
 }
 
 // Returns what the screen shows after these keys, in a new game.
-pub fn after(keys: Str) -> Frame {
-  var tester = Player.new()
+pub fn after(keys: Str, beat: Size = 0) -> Frame {
+  var tester = Player.new(beat: beat)
   tester.press(keys)
 }

@@ -49,6 +49,11 @@ pub fn Card.new(goal: Goal) -> Card {
   Card { goal }
 }
 
+// The same card, with a distance to beat of at least `beat`.
+pub fn Card.raised_to(self, beat: Size) -> Card {
+  Card { ..self, goal: Goal { ..@goal, to_beat: max(@goal.to_beat, beat) } }
+}
+
 // This hound's sentence belongs on the card, in place of any that's there.
 pub spec fn improves(card: Card, reader: Hound) -> Bool {
   qualifies(card.goal, reader) and if card.sentence is some(kept) { is_better(reader, kept) }

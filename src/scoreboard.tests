@@ -33,6 +33,8 @@ test "green is kept for a round that's won, a word that's used and a distance th
   expect text_in(after("the old man the boats.{right}"), 0, green) == "●"
   expect text_in(after("the old like boats "), 1, green) == " ✓old ✓boats"
   expect text_in(after("the old man the "), 1, green) == " ✓oldDistance 2"
+  expect text_in(after("the old man the boats.{right}", beat: 2), 0, green) == ""
+  expect text_in(after("the old man the ", beat: 2), 1, green) == " ✓old"
 }
 
 // A round as a player could keep it on paper. `distances` has the total after each of the words.
@@ -42,10 +44,19 @@ fn Sheet.distance(self) -> Int { @distances.last() else 0 }
 fn Sheet.is_finished(self) -> Bool { @words.last() == "." }
 
 // The rules of README.md and NOTES.md. Only the rounds' titles and goals come from the program.
-data Paper { sheets: List<Sheet> = List.filled(rounds.all.size, Sheet {}), at: Size = 0 }
+data Paper {
+  sheets: List<Sheet> = List.filled(rounds.all.size, Sheet {}),
+  at: Size = 0,
+  beat: Size,
+}
 
 fn Paper.required(self) -> List<Text> { rounds.all[@at].goal.required.map(word => copy word.name) }
-fn Paper.is_won(self, at: Size) -> Bool { @sheets[at].best > rounds.all[at].goal.to_beat }
+fn Paper.is_won(self, at: Size) -> Bool { @sheets[at].best > @to_beat(at) }
+
+fn Paper.to_beat(self, at: Size) -> Size {
+  own = rounds.all[at].goal.to_beat
+  if own < @beat { @beat } else { own }
+}
 
 fn Paper.rounds_won(self) -> Size {
   List.filled_by(@sheets.size, at => @is_won(at)).count(it => it)
@@ -84,7 +95,7 @@ fn Paper.scoreboard(self) -> List<Text> {
   ticks = @required().map(word => if sheet.words.has(word) { "✓{word}" } else { "·{word}" })
   [
     "LEAD THE HOUND ASTRAY Round {@at + 1}: {round.title} {marks} Score {total}",
-    "Use {ticks.join(" ")} Distance {sheet.distance()} To beat {round.goal.to_beat} Best {sheet.best}",
+    "Use {ticks.join(" ")} Distance {sheet.distance()} To beat {@to_beat(@at)} Best {sheet.best}",
   ]
 }
 
@@ -94,7 +105,7 @@ fn Paper.verdict(self) -> Text {
   missing = @required().filter(word => not sheet.words.has(word)).map(word => "“{word}”")
   if not missing.is_empty() { return "No score: it needs {missing.join(" and ")}." }
   retraced = "He retraced {sheet.distance().with_noun("word", "words")}"
-  to_beat = rounds.all[@at].goal.to_beat
+  to_beat = @to_beat(@at)
   if @is_won(@at) and sheet.distance() < sheet.best {
     return "{retraced}, and your best is {sheet.best}."
   }
@@ -155,8 +166,8 @@ fn Paper.play(edit self, move: Move) -> Text {
   }
 }
 
-fn compare_with_paper(moves: [Move]) -> Paper {
-  var tester = Player.new(), paper = Paper {}
+fn compare_with_paper(moves: [Move], beat: Size = 0) -> Paper {
+  var tester = Player.new(beat: beat), paper = Paper { beat }
   for move in moves {
     frame = tester.press(paper.play(move))
     expect rows(frame) == paper.scoreboard()
@@ -171,6 +182,15 @@ type Moves = List<Move> where it.size <= 16
 test "the scoreboard and the verdict agree with a game on paper" (moves: Moves) {
   set_time_limit(120s)
   _ = compare_with_paper(moves)
+}
+
+// The solutions' distances go up to 15, so each round is won with some of these and not with
+// others.
+type Raise = Int where 1 <= it <= 15
+
+test "they agree when the distance to beat is raised" (moves: Moves, beat: Raise) {
+  set_time_limit(120s)
+  _ = compare_with_paper(moves, beat)
 }
 
 // Generated games are too short to win every round, or to come back to many.
