@@ -38,6 +38,8 @@ fn stray_lines_text(count: Size) -> Text {
 
 // Gives away one more word of the round's solution than the player has already typed.
 fn hint(state: Game) -> Text {
+  if state.is_round_raised() { return "No hints in a raised round." }
+
   solution = state.round().solution.replace(".", " .").words().map(word => copy word)
   typed = state.typed().hound.words.map(word => copy word.spelling())
   var known = 0

@@ -1,10 +1,12 @@
 import ./grammar { Role }
 import ./model
-import ./player { after }
+import ./player { Player, after, right }
 import ./rounds
 
 // Returns all that's on the screen after these keys, with one space between words.
-fn said(keys: Str) -> Text { after(keys).text().words().map(word => copy word).join(" ") }
+fn said(keys: Str, beat: Size = 0) -> Text {
+  after(keys, beat).text().words().map(word => copy word).join(" ")
+}
 
 // The roles that the model can read after these words.
 fn model_choices(text: Str) -> Text {
@@ -39,4 +41,23 @@ test "in a won round, a sentence that scores less than the best is told the best
 
 test "in a round that isn't won, a weaker sentence is still told what it needs" {
   expect said("the old like boats.the old boats fell.").contains("0 words, and you need 2.")
+}
+
+const no_hints = "No hints in a raised round."
+
+test "just the rounds that were raised have no hints, and every round keeps its tip" {
+  (beat, rounds_raised) = each((1, 0), (2, 1), (5, 5), (14, 9), (15, 10))
+  for index, round in rounds.all {
+    shown = said("{right.repeat(index)}!", beat)
+    expect shown.contains(no_hints) == (index < rounds_raised)
+    expect shown.contains("Hint: the …") == (index >= rounds_raised)
+    expect shown.contains(round.tip)
+  }
+}
+
+test "a hint is refused until the next key, even once the raised round is won" {
+  var tester = Player.new(beat: 2)
+  before = tester.press(each("the old man ", "the old boats sailed past the barn fell.")).text()
+  expect tester.press("!").text().contains(no_hints)
+  expect tester.press(" ").text() == before
 }
