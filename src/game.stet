@@ -4,7 +4,7 @@ import ./attempt { Attempt }
 import ./book { Book }
 import ./dog { Dog }
 import ./hound { Hound }
-import ./rounds { Round }
+import ./rounds { Beat, Round }
 import ./score { Card }
 
 pub type Mode =
@@ -34,7 +34,7 @@ pub type Game {
   pub readonly saving: Saving = :done,
   pub readonly dog: Dog,
   // The least distance to beat, which the player chose for this game.
-  beat: Size,
+  beat: Beat,
   attempts: List<Attempt>,
 }
   claim @cards.size == rounds.all.size and @attempts.size == @cards.size
@@ -81,7 +81,7 @@ pub type Game {
     }
   }
 
-pub fn Game.new(saved: Book = Book.new(), beat: Size = 0) -> Game {
+pub fn Game.new(saved: Book = Book.new(), beat: Beat = 0) -> Game {
   claim result.beat == beat
   claim if beat == 0 { result.cards == saved.cards }
 

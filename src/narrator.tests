@@ -1,10 +1,10 @@
 import ./grammar { Role }
 import ./model
 import ./player { Player, after, right }
-import ./rounds
+import ./rounds { Beat }
 
 // Returns all that's on the screen after these keys, with one space between words.
-fn said(keys: Str, beat: Size = 0) -> Text {
+fn said(keys: Str, beat: Beat = 0) -> Text {
   after(keys, beat).text().words().map(word => copy word).join(" ")
 }
 

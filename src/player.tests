@@ -3,6 +3,7 @@ import extra/term_ui as ui
 import extra/tui { Frame }
 import ./book { Book }
 import ./game { Game }
+import ./rounds { Beat }
 import ./view
 
 pub const backspace = "\x7f"
@@ -18,7 +19,7 @@ pub const right = "\x1b[C"
 pub type Player { state: Game, session: ui.Session }
 
 // `saved` is the text of the book that the game starts from.
-pub fn Player.new(saved: Str = "", rows: Int = 24, beat: Size = 0) -> Player {
+pub fn Player.new(saved: Str = "", rows: Int = 24, beat: Beat = 0) -> Player {
   Player { state: Game.new(Book.from_text(saved), beat), session: ui.Session.new((80, rows)) }
 }
 
@@ -32,7 +33,7 @@ pub fn Player.press(edit self, keys: Str) -> Frame {
 }
 
 // Returns what the screen shows after these keys, in a new game.
-pub fn after(keys: Str, beat: Size = 0) -> Frame {
+pub fn after(keys: Str, beat: Beat = 0) -> Frame {
   var tester = Player.new(beat: beat)
   tester.press(keys)
 }

@@ -3,7 +3,15 @@ import ./vocabulary { Word }
 
 pub data Goal { required: List<Word>, to_beat: Size }
 
-// `solution` is one sentence that wins the round.
+// The highest distance to beat that leaves every round winnable. It follows from the grammar and
+// the words, and rounds.tests checks that it's exact.
+pub const max_beat = 27
+
+// What a player can raise the distance to beat to.
+pub type Beat = Int
+  where 0 <= it <= max_beat, "has to be from 0 to 27, since no sentence can beat more"
+
+// `solution` is one sentence that wins the round, unless it was raised.
 pub data Round { title: Text, goal: Goal, tip: Text, solution: Text }
 
 pub const all: List<Round> = [

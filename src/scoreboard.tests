@@ -2,7 +2,7 @@ import random
 import extra/tui { Style }
 import ./model
 import ./player { Player, after, backspace, ctrl_u, ctrl_w, left, right }
-import ./rounds
+import ./rounds { Beat }
 
 fn rows(frame: Frame) -> List<Text> {
   frame.text().lines().first_items(height).map(row => row.words().map(word => copy word).join(" "))
@@ -47,7 +47,7 @@ fn Sheet.is_finished(self) -> Bool { @words.last() == "." }
 data Paper {
   sheets: List<Sheet> = List.filled(rounds.all.size, Sheet {}),
   at: Size = 0,
-  beat: Size,
+  beat: Beat,
 }
 
 fn Paper.required(self) -> List<Text> { rounds.all[@at].goal.required.map(word => copy word.name) }
@@ -166,7 +166,7 @@ fn Paper.play(edit self, move: Move) -> Text {
   }
 }
 
-fn compare_with_paper(moves: [Move], beat: Size = 0) -> Paper {
+fn compare_with_paper(moves: [Move], beat: Beat = 0) -> Paper {
   var tester = Player.new(beat: beat), paper = Paper { beat }
   for move in moves {
     frame = tester.press(paper.play(move))
