@@ -9,14 +9,16 @@ import terminal
 import extra/term_ui as ui
 import ./book_file
 import ./game { Game }
+import ./rounds { Beat }
 import ./view
 
 // Lead the Hound Astray: build sentences that make a bloodhound double back.
 data Options {
   book: cli.File?,  // keep the best sentences in FILE, and not in ~/.hound-book
+  beat: Beat = 0,   // raise any lower distance to beat to N, at most 27
 }
 
-Options is cli.Cli { book as "--book FILE" }
+Options is cli.Cli { book as "--book FILE", beat as "--beat N" }
 
 // How long the program has to finish after a signal such as SIGTERM.
 const time_to_stop = 5s
@@ -63,7 +65,7 @@ fn main() -> u8 {
   given = cli.read<Options>("hound") catch e { return cli.report(e) }
   path = book_path(given.book) catch e { return io.report(1, "hound: can't find the book: {e}") }
   saved = book_file.load(path) catch e { return io.report(1, "hound: can't read the book: {e}") }
-  var state = Game.new(saved)
+  var state = Game.new(saved, given.beat)
   ending = run_on_screen(edit state, path) catch e {
     save_on_the_way_out(state, path)
     return io.report(1, "hound: can't use the terminal: {e}")
