@@ -113,7 +113,11 @@ pub fn Game.round(self) -> read Round { rounds.all[@round_index] }
 pub fn Game.card(self) -> read Card { @cards[@round_index] }
 pub fn Game.typed(self) -> read Attempt { @attempts[@round_index] }
 
-pub fn Game.is_round_raised(self) -> Bool { @card().goal.to_beat > @round().goal.to_beat }
+pub fn Game.is_round_raised(self) -> Bool {
+  claim result == (@round().goal.to_beat < @beat)
+
+  @card().goal.to_beat > @round().goal.to_beat
+}
 
 pub fn Game.total_score(self) -> Int { @cards.sum(card => card.best) }
 pub fn Game.rounds_won(self) -> Size { @cards.count(card => card.is_won()) }

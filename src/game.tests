@@ -114,6 +114,23 @@ test "a paste of words leaves the whole game as typing them would, whatever came
   expect pasted == typed
 }
 
+test "raising the distance changes no distance, score, kept sentence or save" (
+  beat: Beat,
+  texts: [Pieces; 3],
+) {
+  saved = Book.from_text("1: the old like boats.\n3: the horse raced past the barn fell.")
+  var ordinary = Game.new(saved), raised = Game.new(saved, beat)
+  for choices in texts {
+    ordinary.type_text(text_of(choices))
+    raised.type_text(text_of(choices))
+    expect raised.typed() == ordinary.typed() and raised.saving == ordinary.saving
+    expect raised.total_score() == ordinary.total_score()
+    expect raised.cards.map(card => card.sentence) == ordinary.cards.map(card => card.sentence)
+    ordinary.press(:right)
+    raised.press(:right)
+  }
+}
+
 test "Enter skips the rounds that are won" {
   var state = Game.new()
   state.press(:right)

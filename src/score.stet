@@ -51,6 +51,11 @@ pub fn Card.new(goal: Goal) -> Card {
 
 // The same card, with a distance to beat of at least `beat`.
 pub fn Card.raised_to(self, beat: Size) -> Card {
+  claim result.best == @best and result.sentence == @sentence
+
+  // Aiming higher never hands the player a win.
+  claim if result.is_won() { @is_won() }
+
   Card { ..self, goal: Goal { ..@goal, to_beat: max(@goal.to_beat, beat) } }
 }
 
@@ -92,6 +97,22 @@ pub fn Card.record(edit self, reader: Hound) -> Bool {
   true
 }
 
+// A claim can't make a call that edits, so it calls this.
+fn after_recording(card: Card, reader: Hound) -> (Card, Bool) {
+  var after = card
+  is_kept = after.record(reader)
+  (after, is_kept)
+}
+
+// The distance to beat has no say in what a sentence scores, or in whether it's kept and saved.
+pub proof fn raising_changes_no_score(card: Card, beat: Size, reader: Hound) {
+  claim if after_recording(card, reader) returns ordinary {
+    if after_recording(card.raised_to(beat), reader) returns raised {
+      raised == (ordinary.0.raised_to(beat), ordinary.1)
+    }
+  }
+}
+
 pub fn Card.accepts(self, reader: Hound) -> Bool {
   claim result == qualifies(@goal, reader)
 
@@ -110,6 +131,7 @@ pub fn Card.sentence_text(self) -> Text? {
 }
 
 pub fn Card.is_won(self) -> Bool {
+  claim result == (@sentence is some(kept) and wins(@goal, kept))
   claim if result {
     any reader: Hound { wins(@goal, reader) }
   }
