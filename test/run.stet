@@ -1,7 +1,6 @@
 // Types into the built program, PROGRAM, on a terminal of its own, and checks what it draws.
 import exec
 import net
-import settings
 import tasks
 import extra/tui
 
@@ -14,8 +13,7 @@ fn wait_for(terminal: net.Conn, edit screen: tui.Pane, text: Str) {
 }
 
 // Runs one game to its end. Its home is the folder that this script runs in, which starts empty.
-fn run_game<E>(play: fn(net.Conn, edit tui.Pane) fails E) {
-  program = settings.program("PROGRAM") else panic("PROGRAM isn't set")
+fn run_game<E>(command: exec.Command, play: fn(net.Conn, edit tui.Pane) fails E) {
   options = exec.Start {
     input: :terminal,
     output: :terminal,
@@ -25,7 +23,7 @@ fn run_game<E>(play: fn(net.Conn, edit tui.Pane) fails E) {
     input_permit: exec.any_input(),
   }
 
-  :started(child) = exec.start(program, options) else panic("it didn't start")
+  :started(child) = exec.start(command, options) else panic("it didn't start")
   terminal = Exec.stream(child, :input) else panic("it has no terminal")
   var screen = tui.Pane.new(80, 24, 0)
   play(terminal, edit screen)
@@ -67,7 +65,19 @@ fn second_game(terminal: net.Conn, edit screen: tui.Pane) {
   wait_for(terminal, edit screen, "you need 3")
 }
 
+// No game can have more to beat than this one, and no sentence goes further.
+fn raised_game(terminal: net.Conn, edit screen: tui.Pane) {
+  wait_for(terminal, edit screen, "To beat 27   Best 2")
+  terminal.add("!".bytes)
+  wait_for(terminal, edit screen, "No hints in a raised round.")
+  place = "like the old barn dog"
+  terminal.add("the fish that fell past horse boats {place} {place} like fish.".bytes)
+  wait_for(terminal, edit screen, "He retraced 28 words. Round won!")
+}
+
 fn main() {
-  run_game(first_game)
-  run_game(second_game)
+  program = Env.get("PROGRAM") else panic("PROGRAM isn't set")
+  run_game("{program}", first_game)
+  run_game("{program}", second_game)
+  run_game("{program} --beat 27", raised_game)
 }
