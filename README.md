@@ -29,7 +29,7 @@ bright.
 | Backspace, Ctrl-W, Ctrl-U | Erases a letter, a word or the sentence |
 | ← → | Changes round |
 | # | Opens the book. There, ↑ and ↓ choose a round, Enter replays its sentence, and Esc goes back |
-| ! | Gives away a winning sentence, up to one word more than you've typed of it |
+| ! | Gives away a winning sentence, up to one word more than you've typed of it, unless the round was raised |
 | ? | Explains the rules, the roles and the trails |
 | Esc | Quits |
 
@@ -39,6 +39,13 @@ which you may edit, and two games can share it.
 
     1: the old man the boats.
     3: the horse raced past the barn fell.
+
+For a harder game, `--beat N` raises the distance to beat to N in each round whose own is lower.
+Those rounds give no hints, and may be open again though your book had won them. It lasts for that
+game only, and your sentences score and are saved as usual. N is a whole number from 0 to 27, since
+no sentence makes the hound retrace more than 28 words.
+
+    tmp/main --beat 5
 
 ## What's proved
 The hound:
@@ -75,6 +82,14 @@ The book:
 - Opening the book's page, and any key or paste on it, changes no score and brings on no save. Only
   Enter there changes what's typed, by putting the chosen round's own sentence in that round.
 
+With `--beat N`:
+- Throughout the game, each round's distance to beat is the larger of its own and N, and its
+  required words are its own. It counts as raised just if its own is lower than N.
+- A round is won just when the distance of the sentence that it keeps is more than that. Raising
+  the distance never wins a round.
+- The game starts with the same sentences and bests, whatever N is. A sentence that's ended in a
+  raised round leaves the same best and the same kept sentence as it would in an ordinary one.
+
 The proofs are about the game's state and its own tables of grammar and words. They stop short of
 the screen, of the file, and of turning letters into words. They don't rule out a panic: indexes and
 sums are checked at run time, and so is that the hound can reread the words that are left after an
@@ -85,13 +100,16 @@ Most of these are compared with a plain model, which works from the displayed gr
 - That the screen shows the grammar and each word's ranked roles just as the hound uses them.
 - That the offered words are drawn bright and the rest dim, and which are offered after a full stop.
 - That the scoreboard, the verdict and the line printed on the way out give the right distance,
-  best, total and wins.
+  best, total and wins, and follow a raised distance to beat.
 - That the tree shows his readings, the dead ends and each word's points, and that an erased word
   leaves no dead end behind.
 - That a long sentence keeps all of its words and points on the screen, and that each trail is shown
   or counted.
 - That every round can be won, and that a full stop or Enter ends any sentence that can end there,
   in every reading.
+- That every round can still be won with `--beat 27`, and that no sentence could beat 28.
+- That `--beat` is read from the command line, that an N that can't be used stops the game, and that
+  just the raised rounds have no hints.
 - That letters become the right words, and that pasting words and full stops does just what typing
   them would.
 - That each line of the file earns what typing it would, that the best of a round is the one kept,
