@@ -48,7 +48,7 @@ no sentence makes the hound retrace more than 28 words.
     tmp/main --beat 5
 
 ## What's proved
-The hound:
+The hound, for whom a *reading* is a role (noun, verb and so on) for each word so far:
 - He holds just the readings that the grammar allows, ranked by the order of each word's roles, and
   follows the first.
 - He refuses a word only if none of those readings can take it. So he refuses no word of a sentence
@@ -63,24 +63,26 @@ The hound:
 The score:
 - Whatever the file holds, a round's best is the distance of the sentence that it keeps, or 0 if it
   has none. The grammar reads that sentence completely, and it has the round's required words.
-- When a full stop or Enter ends such a sentence, the round keeps the larger of its old best and the
-  number of words retraced. The round is won then if that number is more than the distance to beat,
-  and a tie isn't enough. No other key scores or wins anything.
+- When you end such a sentence by pressing the full stop or Enter, the round keeps the larger of its
+  old best and the number of words retraced. It's won if that number is more than the distance to
+  beat, and a tie isn't enough. No other key scores or wins anything.
 - No key or paste changes the score of any round but the one being played, lowers a best, or takes a
   win away. Only a replay changes what's typed in another round.
-- While the game is hidden, no key or paste changes any score or sentence. That it counts as hidden
-  whenever the window is too small is only tested.
-- The search for the next round to play finds one that isn't won, unless they all are.
+- Once the game finds that its window is too small, no key or paste changes any score or sentence.
+  Measuring the window is only tested.
+- The round that's picked to play next is one that isn't won, unless they all are. That Enter goes
+  there is only tested.
 
 The book:
-- A sentence that a full stop or Enter scores enters the book just if its round has none, or it's
-  better: a longer distance, and then fewer words. No key or paste replaces one with any but a
-  better one, and a save falls due whenever one enters.
+- A sentence that scores enters the book if its round has none, or if it's better: a longer
+  distance, and then fewer words. No key or paste replaces a sentence except with a better one.
+- Whenever a sentence enters the book, the game marks the book as needing a save. That the save then
+  happens is only tested.
 - A game starts with its book's sentences, in the first round that isn't won, or round 1 if all are.
-- A save's merge takes the game's sentence in just the rounds where the file's book has none or a
-  worse one, and keeps the lines that don't count. Reading and writing the file are only tested.
-- Opening the book's page, and any key or paste on it, changes no score and brings on no save. Only
-  Enter there changes what's typed, by putting the chosen round's own sentence in that round.
+- When a save combines the game's sentences with the file's, it takes the game's only where the file
+  has none or a worse one, and always does there. It keeps the lines that don't count.
+- Opening the book's page, and any key or paste on it, changes no score and leaves nothing new to
+  save. Only Enter there changes what's typed, by putting the chosen round's sentence in that round.
 
 With `--beat N`:
 - Throughout the game, each round's distance to beat is the larger of its own and N, and its
@@ -90,10 +92,12 @@ With `--beat N`:
 - The game starts with the same sentences and bests, whatever N is. A sentence that's ended in a
   raised round leaves the same best and the same kept sentence as it would in an ordinary one.
 
-The proofs are about the game's state and its own tables of grammar and words. They stop short of
-the screen, of the file, and of turning letters into words. They don't rule out a panic: indexes and
-sums are checked at run time, and so is that the hound can reread the words that are left after an
-erasure.
+Where the proofs stop:
+- They're about the game's state and its own tables of grammar and words. The screen, reading and
+  writing the file, the command line and turning letters into words are only tested.
+- They don't say that a pasted sentence scores or enters the book, in any round. That's only tested.
+- They don't rule out a crash. Indexes and sums are checked as the game runs, and so is that the
+  hound can reread the words that are left after an erasure.
 
 ## What's only tested
 Most of these are compared with a plain model, which works from the displayed grammar and word list.
