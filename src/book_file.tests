@@ -1,11 +1,12 @@
 // These tests run whole games, as processes on one simulated machine.
+import file_details
 import extra/tui
 import server/scenarios {
-  HostProcess, becomes_true, read_file, read_file_bytes, run_command, set_disk_fault, wait,
-  start_command, write_file,
+  HostProcess, becomes_true, read_file, read_file_bytes, remove_file, run_command, set_disk_fault,
+  wait, start_command, write_file,
 }
 import ./main as program
-import ./player { ctrl_w, down, escape, left, right }
+import ./player { ctrl_u, ctrl_w, down, escape, left, right }
 import ./rounds
 
 const home_book = "/home/ann/.hound-book"
@@ -52,6 +53,7 @@ const untidy_book = """
   """
 
 const harbor = "1: the old man the boats.\n"
+const estate = "2: the complex houses the young.\n"
 const farm = "3: the horse raced past the barn fell.\n"
 
 test "with no book, the game starts from nothing, and makes no file" with scenarios {
@@ -205,6 +207,65 @@ test "a save that fails is reported until the next key, and made up by the next 
     game.press("{right}{right}the horse raced past the barn fell.", "4 words. Round won!")
     expect read_file("new/book") == harbor + farm
     expect game.quit() == "Score 6, with 2 of 10 rounds won."
+  })
+}
+
+// Types a sentence afresh, so that the verdict that's waited for can't be an earlier one's.
+fn Running.retype(self, sentence: Str, expected: Str) {
+  @press(ctrl_u, "Next:")
+  @press(sentence, expected)
+}
+
+test "typing a win again puts it back in a file that has lost it" with scenarios {
+  at_home(() => {
+    game = start_game()
+    game.press("the old man the boats.", "Round won!")
+    write_file(home_book, farm)
+    game.retype("the old man the boats.", "Round won!")
+    expect read_file(home_book) == harbor + farm
+    expect game.quit() == "Score 2, with 1 of 10 rounds won."
+    expect start_game().shows(["Round 2:", "Score 6"])
+  })
+}
+
+test "a worse sentence saves all of the game's, but a replay saves nothing" with scenarios {
+  at_home(() => {
+    game = start_game()
+    game.press("the old man the boats.\rthe complex houses the young.", "3 words. Round won!")
+    remove_file(home_book)
+    game.press("{left}#", "THE BOOK")
+    game.press("\r", "2 words. Round won!")
+    expect read_file(home_book) is none
+    game.press("the old like boats.", "He retraced 1 word, and your best is 2.")
+    expect read_file(home_book) == harbor + estate
+  })
+}
+
+test "a repeat that can't be saved is reported, and made up by the next" with scenarios {
+  at_home(() => {
+    io.make_folders("own")
+    game = start_game("--book own/book")
+    game.press("the old man the boats.", "Round won!")
+    io.remove_tree("own")
+    game.retype("the old man the boats.", no_folder)
+    io.make_folders("own")
+    game.retype("the old man the boats.", "Round won!")
+    expect read_file("own/book") == harbor
+    expect game.quit() == "Score 2, with 1 of 10 rounds won."
+  })
+}
+
+test "a save with nothing to add leaves the file untouched, even if it's read-only" with scenarios {
+  at_home(() => {
+    before = "1:  The Old man the boats.\n"
+    write_file(home_book, before)
+    (file_mode, folder_mode) = (each(0o644, 0o444), each(0o755, 0o555))
+    file_details.chmod(home_book, file_mode)
+    file_details.chmod("/home/ann", folder_mode)
+    game = start_game()
+    game.press("{left}the old man the boats.", "Round won!")
+    game.press("the old like boats.", "He retraced 1 word, and your best is 2.")
+    expect game.quit() == "Score 2, with 1 of 10 rounds won." and read_file(home_book) == before
   })
 }
 
