@@ -269,6 +269,57 @@ test "a save with nothing to add leaves the file untouched, even if it's read-on
   })
 }
 
+// These all score in round 1, and each is better than the next.
+const ranked: List<Text> = [
+  "the old boats sailed past the barn fell",
+  "the old man the boats",
+  "the old man the giant boats",
+  "the old like boats",
+  "the old boats fell",
+]
+
+type Rank = Int where 0 <= it < 5
+type Meddling = leave | delete | overwrite(Rank) | protect(Rank)
+type Ending = full_stop | enter | paste
+type Turns = List<(Meddling, Rank, Ending)> where it.size <= 4
+
+test "whatever befalls the file, it has a sentence as good as the one just ended, or the game says so" (
+  turns: Turns,
+) with scenarios {
+  at_home(() => {
+    game = start_game()
+    var in_file: Rank? = none, in_game: Rank? = none, is_read_only = false
+    for (meddling, rank, ending) in turns {
+      if meddling is not :leave {
+        io.remove(home_book)
+        (in_file, is_read_only) = (none, meddling is :protect(_))
+      }
+
+      if meddling is :overwrite(other) | :protect(other) {
+        write_file(home_book, "1: {ranked[other]}.\n")
+        if is_read_only { file_details.chmod(home_book, 0o444) }
+        in_file = other
+      }
+
+      best = min(rank, in_game else rank)
+      in_game = best
+      has_news = in_file is none or (in_file is some(kept) and best < kept)
+      keys = match ending {
+        :full_stop => "{ranked[rank]}."
+        :enter => "{ranked[rank]}\r"
+        :paste => "\x1b[200~{ranked[rank]}.\x1b[201~"
+      }
+
+      game.retype(
+        keys,
+        if has_news and is_read_only { "Couldn't save the book" } else { "He retraced" },
+      )
+      if has_news and not is_read_only { in_file = best }
+      expect read_file(home_book) == in_file.map(kept => "1: {ranked[kept]}.\n")
+    }
+  })
+}
+
 test "a file that has stopped being text isn't overwritten, and quitting says so" with scenarios {
   at_home(() => {
     game = start_game()

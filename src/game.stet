@@ -169,6 +169,13 @@ pub fn Game.handle(edit self, event: Event) -> Bool {
     event is :paste(_) or @cards == old @cards
   }
 
+  // Every sentence that scores brings on a save, whatever the round already has. No other key does.
+  claim if (old self).is_full_stop(event) and score.qualifies(@card().goal, @typed().hound) {
+    @saving is :due
+  } else {
+    event is :paste(_) or @saving == old @saving
+  }
+
   // Looking at the book or replaying from it changes no score, and brings on no save.
   claim if old @mode is :reading_book(_) or event is :key(:char('#'), _) {
     @cards == old @cards and @saving == old @saving

@@ -35,6 +35,12 @@ fn book_path(named: cli.File?) -> Path {
 fn save_if_due(edit state: Game, path: Path) {
   claim if old state.saving is not :due { book_file.save never called }
 
+  // A save that's due is made, or else the player is told.
+  claim if old state.saving is :due {
+    book_file.save returned _
+      or (state.saving is :failed and state.mode is :reporting_failed_save(_))
+  }
+
   if state.saving is not :due { return }
   book_file.save(path, state.cards) catch e { return state.note_failed_save("{e.reason}") }
   state.note_save()
