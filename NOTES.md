@@ -22,6 +22,8 @@
 10. A round counts as won just when its best is more than the distance to beat that the screen shows
     for it.
 11. `--beat` never changes a sentence's distance, the score, or which sentences the book keeps.
+12. After I end a sentence that scores, the file has that sentence or one as good for its round, or
+    the game tells me that it couldn't save.
 
 ## Other rules that a player would notice
 - A sentence needn't make sense: "the old ship the barn boats." wins like anything else.
@@ -67,11 +69,15 @@
 - A line that wouldn't score stays in the file unchanged, after the rest. The narrator counts those
   until the first key.
 - Play starts in the first round that isn't won, or round 1 if all are, with nothing typed.
-- A sentence is saved as soon as it enters the book, and the file is never left half written.
+- Ending a sentence that scores, even a repeat or a worse one, saves all of the game's sentences. So
+  does another full stop after it. The file is never left half written.
+- A save with nothing to add leaves the file untouched, and doesn't fail because the file or its
+  folder is read-only.
 - Each save keeps the better of the file's sentence and this game's, in every round, and the file's
   on a tie. A game doesn't show another's sentences until it next starts.
 - If a save fails, play goes on, and the narrator says why until the next key. It's tried again with
   the next save, and on quitting, by a key or a signal. If that fails too, standard error says why.
+  Quitting doesn't save otherwise.
 - A save fails if the file is no longer text, or if another game's save holds it for 3 seconds.
 - The book's page lists every round with its title, whether it's won, its best, its distance to beat
   and its sentence, and gives the total. The current round is chosen at first, and ↑ and ↓ wrap

@@ -33,9 +33,9 @@ bright.
 | ? | Explains the rules, the roles and the trails |
 | Esc | Quits |
 
-Your best sentence in each round is saved at once in the book, and the next game starts from it. The
-book is `.hound-book` in your home folder, or the file that `--book FILE` names. It's plain text,
-which you may edit, and two games can share it.
+Whenever you end a sentence that scores, your best in each round is saved in the book, and the next
+game starts from it. The book is `.hound-book` in your home folder, or the file that `--book FILE`
+names. It's plain text, which you may edit, and two games can share it.
 
     1: the old man the boats.
     3: the horse raced past the barn fell.
@@ -76,11 +76,14 @@ The score:
 The book:
 - A sentence that scores enters the book if its round has none, or if it's better: a longer
   distance, and then fewer words. No key or paste replaces a sentence except with a better one.
-- Whenever a sentence enters the book, the game marks the book as needing a save. That the save then
-  happens is only tested.
+- The game marks the book as needing a save whenever a sentence enters it, and whenever the full
+  stop or Enter ends one that scores, even a repeat or a worse one. No other key does.
+- When the game acts on that mark, either the save succeeds or the narrator is given its failure to
+  report. That it acts after every key, and what the file then holds, are only tested.
 - A game starts with its book's sentences, in the first round that isn't won, or round 1 if all are.
 - When a save combines the game's sentences with the file's, it takes the game's only where the file
-  has none or a worse one, and always does there. It keeps the lines that don't count.
+  has none or a worse one, and always does there. It keeps the lines that don't count, and
+  knows whether it had anything to add.
 - Opening the book's page, and any key or paste on it, changes no score and leaves nothing new to
   save. Only Enter there changes what's typed, by putting the chosen round's sentence in that round.
 
@@ -95,7 +98,8 @@ With `--beat N`:
 Where the proofs stop:
 - They're about the game's state and its own tables of grammar and words. The screen, reading and
   writing the file, the command line and turning letters into words are only tested.
-- They don't say that a pasted sentence scores or enters the book, in any round. That's only tested.
+- They don't say that a pasted sentence scores, enters the book or brings on a save, in any round.
+  That's only tested.
 - They don't rule out a crash. Indexes and sums are checked as the game runs, and so is that the
   hound can reread the words that are left after an erasure.
 
@@ -120,6 +124,8 @@ Most of these are compared with a plain model, which works from the displayed gr
   and that the rest of the file is written back as the rules say.
 - That a save happens before its win is shown, and that the file is whole and loses nothing through
   a kill, a power cut, a failing disk, a signal or several games saving at once.
+- That a sentence that scores restores a file that was deleted or overwritten, and that a save with
+  nothing to add leaves the file untouched, even a read-only one.
 - That a failed save is reported and tried again, and that a book that can't be read stops the game.
 - What the book's page shows, and that the dog runs a replay from its first word.
 - That Esc warns while a sentence is unsaved, and the other keys, the hints and the dog.

@@ -56,9 +56,14 @@ fn read_line(line: Str) -> (Size, Hound)? {
   (number - 1, typed.hound)
 }
 
-// Takes each of a game's sentences that's better than the book's.
-pub fn Book.merge(edit self, cards: [Card]) {
+// Takes each of a game's sentences that's better than the book's, and returns true if there was
+// one.
+pub fn Book.merge(edit self, cards: [Card]) -> Bool {
   require cards.size == @cards.size
+
+  claim result == any index, card in cards {
+    card.sentence is some(reader) and score.improves((old @cards)[index], reader)
+  }
 
   // A round takes the game's sentence just when that's better, so a tie leaves the book's.
   claim every index, card in cards {
@@ -73,9 +78,12 @@ pub fn Book.merge(edit self, cards: [Card]) {
   claim every index, card in old @cards { score.is_kept_or_bettered(card, @cards[index]) }
   claim @stray_lines == old @stray_lines
 
+  var has_taken_any = false
   for index, card in cards {
-    if card.sentence is some(reader) { _ = @cards[index].record(reader) }
+    if card.sentence is some(reader) and @cards[index].record(reader) { has_taken_any = true }
   }
+
+  has_taken_any
 }
 
 pub fn Book.to_text(self) -> Text {

@@ -196,6 +196,15 @@ test "a save that fails is tried again, however the game is quit" with scenarios
   })
 }
 
+test "quitting doesn't save unless a save has failed" with scenarios {
+  at_home(() => {
+    game = start_game()
+    game.press("the old man the boats.", "Round won!")
+    remove_file(home_book)
+    expect game.quit() == "Score 2, with 1 of 10 rounds won." and read_file(home_book) is none
+  })
+}
+
 test "a save that fails is reported until the next key, and made up by the next save"
     with scenarios {
   at_home(() => {
@@ -351,7 +360,9 @@ test "a save keeps the file's sentence on a tie, and a line that was added meanw
     game = start_game()
     write_file(home_book, "to try: ducks\n{harbor}")
     game.press("the old ship the boats.", "Round won!")
-    expect read_file(home_book) == "{harbor}to try: ducks\n"
+    expect read_file(home_book) == "to try: ducks\n{harbor}"
+    game.press("\rthe complex houses the young.", "3 words. Round won!")
+    expect read_file(home_book) == "{harbor}{estate}to try: ducks\n"
   })
 }
 

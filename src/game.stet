@@ -18,7 +18,7 @@ pub type Mode =
   | counting_stray_lines(Size)
   | reporting_failed_save(why: Text)
 
-// A save that has failed isn't due again until another sentence enters the book.
+// A save that has failed isn't due again until another sentence scores.
 pub type Saving = done | due | failed
 
 // Esc asks again while a sentence is unsaved.
@@ -289,7 +289,12 @@ fn Game.type_char(edit self, char: Char) {
 
   // A letter can erase a finished sentence, which the rest of a paste then replaces.
   @dog.notice_erasing(typed.hound)
-  if char == '.' and @cards[@round_index].record(typed.hound) { @saving = :due }
+
+  // Even a repeat is saved, since the file may have lost what the card still has.
+  if char == '.' and @cards[@round_index].accepts(typed.hound) {
+    _ = @cards[@round_index].record(typed.hound)
+    @saving = :due
+  }
 }
 
 // After a finished sentence, the player moves on if the round is won, and otherwise tries again.

@@ -170,16 +170,19 @@ test "Esc asks again for an unsaved sentence in any round, and no key undoes qui
   expect state.mode is :over and state.total_score() == 2
 }
 
-test "a save is due just when a sentence enters the book, even one that scores 0" {
+test "a save is due just when a sentence scores, even 0, a repeat or less than the best" {
   var state = after("the old boats fell.")
   expect state.saving is :due
   state.note_failed_save("no room")
-  state.type_text(".the old boats fell.the horse fell.")
+  state.type_text("the horse fell.")
   expect state.saving is :failed
-  state.type_text("the old man the boats.")
-  expect state.saving is :due
-  state.note_save()
-  state.type_text("the old like boats.")
+  for text in ["the old boats fell.", ".", "the old man the boats.", "the old like boats."] {
+    state.type_text(text)
+    expect state.saving is :due
+    state.note_save()
+  }
+
+  state.type_text("the horse fell.")
   state.press(:escape)
   expect state.saving is :done and state.mode is :over
 }
