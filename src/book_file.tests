@@ -155,6 +155,23 @@ test "a save tidies the file, and keeps the lines that don't count" with scenari
   })
 }
 
+test "a line with a note or a second full stop doesn't count, and outlives a save" with scenarios {
+  at_home(() => {
+    noted = """
+      3: the horse raced past the barn fell. (2027-01-05, 4!)
+      2: the complex houses the young. — отлично
+      3: (2027) the horse raced past the barn fell.
+      1: the old man the boats..
+
+      """
+    write_file(home_book, "{noted}3:  The horse fell .\n")
+    game = start_game()
+    expect game.shows(["Round 1:", "Score 0", "4 lines of the book don't count."])
+    game.press("the old man the boats.", "Round won!")
+    expect read_file(home_book) == "{harbor}3: the horse fell.\n{noted}"
+  })
+}
+
 test "a replay runs the dog through its turn, and leaves the score and the file alone"
     with scenarios {
   at_home(() => {
