@@ -78,6 +78,27 @@ test "a line earns what typing it does, whatever has slipped into it" (at: u8, s
   expect cards == if has_gone_on { Book.new().cards } else { state.cards }
 }
 
+// Returns all that's written in the text, without its spacing and its capitals.
+fn ink(text: Str) -> Text { unicode.words(text).join("").lower_ascii() }
+
+type Slip = char(Char) | full_stop | space | note(Text)
+type Slips = List<(u8, Slip)> where it.size <= 3
+
+test "whatever is written into a line, no word, digit or mark of it is erased" (slips: Slips) {
+  var sentence = copy rounds.all[0].solution
+  for (at, slip) in slips {
+    sentence.insert(sentence.first_bytes(at % (sentence.size + 1)).size, match slip {
+      :char(char) => "{char}"
+      :full_stop => "."
+      :space => " "
+      :note(text) => text
+    })
+  }
+
+  line = "1: {sentence}"
+  expect ink(rewritten(line)) == ink(line)
+}
+
 const sentences: List<Text> = [
   "the old man the boats",
   "the old ship the boats",
