@@ -24,6 +24,7 @@
 11. `--beat` never changes a sentence's distance, the score, or which sentences the book keeps.
 12. After I end a sentence that scores, the file has that sentence or one as good for its round, or
     the game tells me that it couldn't save.
+13. From a line whose sentence it keeps, a save erases no word, digit or mark after the colon.
 
 ## Other rules that a player would notice
 - A sentence needn't make sense: "the old ship the barn boats." wins like anything else.
@@ -62,10 +63,9 @@
   no `--book`, the game says why on standard error, and exits with 1 without playing.
 - There's no home folder only if HOME is unset or empty. If it names a folder that doesn't exist, the
   game plays, and its saves fail.
-- Each line earns what its one sentence would if typed in that round, so capitals, extra white space
-  and the marks that a paste ignores don't matter. Nor do blank lines. Of several lines that score
-  in one round, only the best is kept.
-- A line doesn't count without its full stop, or if more words follow its sentence.
+- A line that can count earns what its sentence would if typed in that round, so capitals and extra
+  white space don't matter. Nor do blank lines. Of several lines that score in one round, only the
+  best is kept.
 - A line that wouldn't score stays in the file unchanged, after the rest. The narrator counts those
   until the first key.
 - Play starts in the first round that isn't won, or round 1 if all are, with nothing typed.

@@ -40,6 +40,10 @@ names. It's plain text, which you may edit, and two games can share it.
     1: the old man the boats.
     3: the horse raced past the barn fell.
 
+A line counts only if all that follows its colon is the letters a to z, in either case, white space,
+and the one full stop that ends its sentence. So a line with a note on it scores nothing, and stays
+as you wrote it.
+
 For a harder game, `--beat N` raises the distance to beat to N in each round whose own is lower.
 Those rounds give no hints, and may be open again though your book had won them. It lasts for that
 game only, and your sentences score and are saved as usual. N is a whole number from 0 to 27, since
@@ -120,8 +124,9 @@ Most of these are compared with a plain model, which works from the displayed gr
   just the raised rounds have no hints.
 - That letters become the right words, and that pasting words and full stops does just what typing
   them would.
-- That each line of the file earns what typing it would, that the best of a round is the one kept,
-  and that the rest of the file is written back as the rules say.
+- Which lines of the file count, that each of those earns what typing it would, and that the best of
+  a round is the one kept, with none of its words or marks erased.
+- That the rest of the file is written back as the rules say.
 - That a save happens before its win is shown, and that the file is whole and loses nothing through
   a kill, a power cut, a failing disk, a signal or several games saving at once.
 - That a sentence that scores restores a file that was deleted or overwritten, and that a save with

@@ -40,20 +40,21 @@ fn Book.add_line(edit self, line: Str) {
 }
 
 // Returns the index of a line's round, and the hound once the rest of the line has been typed.
-// Returns none if it names no round, or goes on to a second sentence.
+// Returns none if it names no round, or the rest isn't a bare sentence.
 fn read_line(line: Str) -> (Size, Hound)? {
   (label, some(sentence)) = line.cut(':') else return none
   number = try unicode.trim(label).parse_digits(10)
-  if not 1 <= number <= rounds.all.size { return none }
+  if not 1 <= number <= rounds.all.size or not is_bare_sentence(sentence) { return none }
 
   var typed = Attempt.new()
-  for char in sentence.chars {
-    was_finished = typed.is_finished()
-    typed.type_char(char)
-    if was_finished and not typed.is_finished() { return none }
-  }
-
+  for char in sentence.chars { typed.type_char(char) }
   (number - 1, typed.hound)
+}
+
+// A line that counts is written back from its words, so it mustn't hold anything that typing skips.
+fn is_bare_sentence(text: Str) -> Bool {
+  words = unicode.trim(text).strip_suffix(".") else return false
+  words.chars.all(char => char is 'a'..='z' | 'A'..='Z' or char.is_space())
 }
 
 // Takes each of a game's sentences that's better than the book's, and returns true if there was

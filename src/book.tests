@@ -24,13 +24,12 @@ test "the best line of each round comes first, in round order, and then those th
   ]
 }
 
-test "capitals, white space and the marks that typing ignores don't matter" {
+test "capitals and white space don't matter" {
   line = each(
     "1:the old man the boats.",
     " 1 :\tTHE  old\tman\u{a0}the boats . \r\n",
     "\u{feff}1: the old man the boats.\n\n",
-    "01: “the old, man the boats.”",
-    "1: the old man the boats...",
+    "01: the old man the boats.",
   )
   expect rewritten(line) == "1: the old man the boats.\n"
 }
@@ -48,6 +47,12 @@ test "a line that wouldn't score stays as it is, each time that it's there" {
     "1: the old cat the boats.",
     "1: the old man the boats. the horse fell.",
     "1: the horse fell. the old man the boats.",
+    "01: “the old, man the boats.”",
+    "1: the old man the boats...",
+    "1: .the old man the boats.",
+    "1: the. old man the boats.",
+    "1: the old man the boats: .",
+    "1: the old man the boats.\u{200b}",
     "  My Book \r",
   )
   expect rewritten("{line}\n3: the horse fell.\n{line}") == "3: the horse fell.\n{line}\n{line}\n"
@@ -63,19 +68,18 @@ test "any text that's written back reads as the same book" (text: Text) {
   expect Book.from_text(book.to_text()) == book
 }
 
-test "a line earns what typing it does, whatever has slipped into it" (at: u8, slip: u8) {
+test "a line earns what typing it does, unless a mark has slipped into it" (at: u8, slip: u8) {
   solution = rounds.all[0].solution
   cut = at % solution.size
   slips = [" ", ".", ",", "7", "é", "X", ":", " the ", " giant ", "\u{2003}"]
-  sentence = "{solution[..cut]}{slips[slip % slips.size]}{solution[cut..]}"
-  var state = Game.new(), has_gone_on = false
-  for char in sentence.chars {
-    has_gone_on = has_gone_on or (state.typed().is_finished() and char is 'a'..='z')
-    expect state.handle(:key(:char(char), :plain))
-  }
+  slipped = slips[slip % slips.size]
+  sentence = "{solution[..cut]}{slipped}{solution[cut..]}"
+  var state = Game.new()
+  for char in sentence.chars { expect state.handle(:key(:char(char), :plain)) }
 
+  is_mark = slipped is "." | "," | "7" | "é" | ":"
   cards = Book.from_text("1: {sentence}").cards
-  expect cards == if has_gone_on { Book.new().cards } else { state.cards }
+  expect cards == if is_mark { Book.new().cards } else { state.cards }
 }
 
 // Returns all that's written in the text, without its spacing and its capitals.
