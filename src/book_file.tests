@@ -172,6 +172,18 @@ test "a line with a note or a second full stop doesn't count, and outlives a sav
   })
 }
 
+test "blank lines aren't counted, and outlive each save" with scenarios {
+  at_home(() => {
+    list = "Shopping\n\nmilk\n  \neggs\n\n"
+    write_file("list", list)
+    game = start_game("--book list")
+    expect game.shows(["3 lines of the book don't count."])
+    game.press("the old man the boats.", "Round won!")
+    game.press("\rthe complex houses the young.", "3 words. Round won!")
+    expect read_file("list") == harbor + estate + list
+  })
+}
+
 test "a replay runs the dog through its turn, and leaves the score and the file alone"
     with scenarios {
   at_home(() => {
