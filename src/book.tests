@@ -103,6 +103,39 @@ test "whatever is written into a line, no word, digit or mark of it is erased" (
   expect ink(rewritten(line)) == ink(line)
 }
 
+const blanks: List<Text> = ["", "  ", "\t", "\r", "\u{a0}\u{2003}"]
+
+type Line = scoring | blank(u8) | note(Text)
+type File = List<Line> where it.size <= 8
+
+test "taking the game's line out of a saved file leaves every other line as it was" (
+  lines: File,
+  is_last_line_ended: Bool,
+) {
+  won = "1: the old man the boats.\n"
+  var text = "", others = "", notes = 0
+  for line in lines {
+    written = match line {
+      :scoring => copy won
+      :blank(choice) => "{blanks[choice % blanks.size]}\n"
+      :note(note) => "- {note.replace("\n", "")}\n"
+    }
+
+    text.add(written)
+    if line is not :scoring { others.add(written) }
+    if line is :note(_) { notes += 1 }
+  }
+
+  // An empty line is nothing without its line break.
+  if not (is_last_line_ended or "\n{text}".ends_with("\n\n")) { _ = text.pop() }
+
+  var book = Book.from_text(text)
+  expect Game.new(book).mode == if notes > 0 { :counting_stray_lines(notes) } else { :playing }
+  _ = book.merge(Book.from_text(won).cards)
+  expect book.to_text() == won + others
+  expect rewritten(book.to_text()) == won + others
+}
+
 const sentences: List<Text> = [
   "the old man the boats",
   "the old ship the boats",
