@@ -24,7 +24,8 @@
 11. `--beat` never changes a sentence's distance, the score, or which sentences the book keeps.
 12. After I end a sentence that scores, the file has that sentence or one as good for its round, or
     the game tells me that it couldn't save.
-13. From a line whose sentence it keeps, a save erases no word, digit or mark after the colon.
+13. A save keeps every line that doesn't score, blank or not, unchanged and in order. From a line
+    whose sentence it keeps, it erases no word, digit or mark after the colon.
 
 ## Other rules that a player would notice
 - A sentence needn't make sense: "the old ship the barn boats." wins like anything else.
@@ -64,10 +65,11 @@
 - There's no home folder only if HOME is unset or empty. If it names a folder that doesn't exist, the
   game plays, and its saves fail.
 - A line that can count earns what its sentence would if typed in that round, so capitals and extra
-  white space don't matter. Nor do blank lines. Of several lines that score in one round, only the
-  best is kept.
-- A line that wouldn't score stays in the file unchanged, after the rest. The narrator counts those
-  until the first key.
+  white space don't matter.
+- The lines that don't count go after the sentences. The narrator counts them until the first key,
+  leaving out those that are empty or only white space.
+- A save never adds a blank line. It ends the last line with a line break if that had none, and drops
+  a byte-order mark from the start of the file.
 - Play starts in the first round that isn't won, or round 1 if all are, with nothing typed.
 - Ending a sentence that scores, even a repeat or a worse one, saves all of the game's sentences. So
   does another full stop after it. The file is never left half written.

@@ -41,8 +41,13 @@ names. It's plain text, which you may edit, and two games can share it.
     3: the horse raced past the barn fell.
 
 A line counts only if all that follows its colon is the letters a to z, in either case, white space,
-and the one full stop that ends its sentence. So a line with a note on it scores nothing, and stays
-as you wrote it.
+and the one full stop that ends its sentence. So a line with a note on it scores nothing. Lines that
+don't count, blank ones too, stay as you wrote them, in their order, after the sentences.
+- A save keeps only the best of the lines that score in a round.
+- A save replaces the file, so a hard link keeps the old book.
+- A sentence that you delete from the file comes back at the next save of a game that has it. To
+  start a round afresh, quit every game first.
+- A book with hundreds of sentences is slow to open and to save.
 
 For a harder game, `--beat N` raises the distance to beat to N in each round whose own is lower.
 Those rounds give no hints, and may be open again though your book had won them. It lasts for that
@@ -126,7 +131,7 @@ Most of these are compared with a plain model, which works from the displayed gr
   them would.
 - Which lines of the file count, that each of those earns what typing it would, and that the best of
   a round is the one kept, with none of its words or marks erased.
-- That the rest of the file is written back as the rules say.
+- That every other line, blank or not, is written back unchanged and in order, and that none is added.
 - That a save happens before its win is shown, and that the file is whole and loses nothing through
   a kill, a power cut, a failing disk, a signal or several games saving at once.
 - That a sentence that scores restores a file that was deleted or overwritten, and that a save with

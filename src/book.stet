@@ -7,7 +7,7 @@ import ./score { Card }
 
 pub type Book {
   pub readonly cards: List<Card>,
-  // The lines that wouldn't score, just as they were written.
+  // The lines that wouldn't score, blank ones too, just as they were written.
   pub readonly stray_lines: List<Text> = [],
 }
   claim @cards.size == rounds.all.size
@@ -22,13 +22,17 @@ pub fn Book.new() -> Book {
 // The text holds no scores, so the hound reads each line again.
 pub fn Book.from_text(text: Str) -> Book {
   var book = Book.new()
+  body = text.trim_prefix("\u{feff}")
+  if body.is_empty() { return book }
 
   // `lines` would drop the CR from the end of a stray line.
-  for line in text.trim_prefix("\u{feff}").split('\n') {
-    if not unicode.trim(line).is_empty() { book.add_line(line) }
-  }
-
+  for line in body.trim_suffix("\n").split('\n') { book.add_line(line) }
   book
+}
+
+// Blank lines are kept, but the player isn't told about them.
+pub fn Book.strays_to_report(self) -> Size {
+  @stray_lines.count(line => not unicode.trim(line).is_empty())
 }
 
 fn Book.add_line(edit self, line: Str) {

@@ -3,7 +3,10 @@ import ./model
 
 fn rewritten(text: Str) -> Text { Book.from_text(text).to_text() }
 
-expect rewritten(each("", "\n", " \t\r\n\u{a0}\n")) == ""
+test "an empty file stays empty, and one of blank lines keeps them" {
+  text = each("", "\n", " \t\r\n\u{a0}\n")
+  expect rewritten(text) == text
+}
 
 test "the best line of each round comes first, in round order, and then those that don't count" {
   book = Book.from_text("""
@@ -28,7 +31,7 @@ test "capitals and white space don't matter" {
   line = each(
     "1:the old man the boats.",
     " 1 :\tTHE  old\tman\u{a0}the boats . \r\n",
-    "\u{feff}1: the old man the boats.\n\n",
+    "\u{feff}1: the old man the boats.\n",
     "01: the old man the boats.",
   )
   expect rewritten(line) == "1: the old man the boats.\n"

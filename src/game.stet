@@ -98,7 +98,7 @@ pub fn Game.new(saved: Book = Book.new(), beat: Beat = 0) -> Game {
   }
 
   cards = saved.cards.map(card => card.raised_to(beat))
-  strays = saved.stray_lines.size
+  strays = saved.strays_to_report()
   Game {
     mode: if strays > 0 { :counting_stray_lines(strays) } else { :playing },
     round_index: cards.find_where(card => not card.is_won()) else 0,
