@@ -6,7 +6,7 @@ import server/scenarios {
   wait, start_command, write_file,
 }
 import ./main as program
-import ./player { ctrl_u, ctrl_w, down, escape, left, right }
+import ./player { ctrl_u, ctrl_w, down, escape, left, pasted, right }
 import ./rounds
 
 const home_book = "/home/ann/.hound-book"
@@ -345,7 +345,7 @@ test "whatever befalls the file, it has a sentence as good as the one just ended
       keys = match ending {
         :full_stop => "{ranked[rank]}."
         :enter => "{ranked[rank]}\r"
-        :paste => "\x1b[200~{ranked[rank]}.\x1b[201~"
+        :paste => pasted("{ranked[rank]}.")
       }
 
       game.retype(
@@ -466,6 +466,16 @@ test "a game whose save is stuck doesn't stop another from playing" with scenari
     second.press(escape, "Press Esc again")
     expect second.quit() == "Score 4, with 1 of 10 rounds won."
     expect read_file(home_book) == harbor + farm
+  })
+}
+
+test "a paste of 1,001 characters is ignored, and one of 1,000 is typed" with scenarios {
+  at_home(() => {
+    game = start_game()
+    game.press(pasted("the old man the boats.".pad_end(1001)), "That paste is too long.")
+    expect game.shows(["·old ·boats", "Score 0"]) and read_file(home_book) is none
+    game.press(pasted("the old man the boats.".pad_end(1000)), "Round won!")
+    expect read_file(home_book) == harbor
   })
 }
 

@@ -15,6 +15,9 @@ pub const down = "\x1b[B"
 pub const left = "\x1b[D"
 pub const right = "\x1b[C"
 
+// Returns what a terminal sends when the text is pasted.
+pub fn pasted(text: Str) -> Text { "\x1b[200~{text}\x1b[201~" }
+
 // A Session runs the view with no terminal.
 pub type Player { state: Game, session: ui.Session }
 

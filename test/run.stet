@@ -75,9 +75,28 @@ fn raised_game(terminal: net.Conn, edit screen: tui.Pane) {
   wait_for(terminal, edit screen, "He retraced 28 words. Round won!")
 }
 
+fn paste(terminal: net.Conn, text: Str) { terminal.add("\x1b[200~{text}\x1b[201~".bytes) }
+
+fn pasting_game(terminal: net.Conn, edit screen: tui.Pane) {
+  wait_for(terminal, edit screen, "Round 1")
+  terminal.add("the old ".bytes)
+  wait_for(terminal, edit screen, "✓old")
+
+  // This is 5 MB.
+  started = Clock.monotonic()
+  paste(terminal, "It was a dark and stormy night, and the rain fell.".repeat(100_000))
+  wait_for(terminal, edit screen, "That paste is too long.")
+  if Clock.monotonic() - started > 2s { panic("the paste froze the game") }
+
+  terminal.add("man the boats.".bytes)
+  wait_for(terminal, edit screen, "He retraced 2 words. Round won!")
+  wait_for(terminal, edit screen, "Score 2")
+}
+
 fn main() {
   program = Env.get("PROGRAM") else panic("PROGRAM isn't set")
   run_game("{program}", first_game)
   run_game("{program}", second_game)
   run_game("{program} --beat 27", raised_game)
+  run_game("{program} --book other", pasting_game)
 }
