@@ -176,6 +176,11 @@ pub fn Game.handle(edit self, event: Event) -> Bool {
     event is :paste(_) or @saving == old @saving
   }
 
+  // A paste that's too long changes no sentence or score, and brings on no save.
+  claim if event is :paste(text) and text.char_count() > 1000 {
+    @attempts == old @attempts and @cards == old @cards and @saving == old @saving
+  }
+
   // Looking at the book or replaying from it changes no score, and brings on no save.
   claim if old @mode is :reading_book(_) or event is :key(:char('#'), _) {
     @cards == old @cards and @saving == old @saving

@@ -75,18 +75,24 @@ fn raised_game(terminal: net.Conn, edit screen: tui.Pane) {
   wait_for(terminal, edit screen, "He retraced 28 words. Round won!")
 }
 
-fn paste(terminal: net.Conn, text: Str) { terminal.add("\x1b[200~{text}\x1b[201~".bytes) }
-
 fn pasting_game(terminal: net.Conn, edit screen: tui.Pane) {
   wait_for(terminal, edit screen, "Round 1")
   terminal.add("the old ".bytes)
   wait_for(terminal, edit screen, "✓old")
 
-  // This is 5 MB.
+  prose = "It was a dark and stormy night, and the rain fell.".repeat(100_000)  // This is 5 MB.
   started = Clock.monotonic()
-  paste(terminal, "It was a dark and stormy night, and the rain fell.".repeat(100_000))
+  terminal.add("\x1b[200~{prose}\x1b[201~".bytes)
   wait_for(terminal, edit screen, "That paste is too long.")
   if Clock.monotonic() - started > 2s { panic("the paste froze the game") }
+
+  // By default, term_ui cuts a paste at 16 MiB, and this one's end would pass for a short paste.
+  terminal.add(" ".bytes)
+  wait_for(terminal, edit screen, "Next:")
+  terminal.add("\x1b[200~{" ".repeat((16 << 20) + 100)}".bytes)
+  _ = tasks.sleep(1s)
+  terminal.add("ship\x1b[201~".bytes)
+  wait_for(terminal, edit screen, "That paste is too long.")
 
   terminal.add("man the boats.".bytes)
   wait_for(terminal, edit screen, "He retraced 2 words. Round won!")
