@@ -1,9 +1,7 @@
 # Notes
 
 ## Open questions about the spec
-- **Should `--beat` take a number that no sentence can beat?** We say no, since every round has to be
-  winnable (rule 6). The longest distance in each round is 28, so the game can use 0 to 27, and
-  refuses 28 or more as it does -1.
+None.
 
 ## Rules that must always hold
 1. A sentence scores only if the grammar on the screen reads all of it, and it has the round's
@@ -26,6 +24,7 @@
     the game tells me that it couldn't save.
 13. A save keeps every line that doesn't score, blank or not, unchanged and in order. From a line
     whose sentence it keeps, it erases no word, digit or mark after the colon.
+14. A paste that's too long changes no sentence, score or file.
 
 ## Other rules that a player would notice
 - A sentence needn't make sense: "the old ship the barn boats." wins like anything else.
@@ -46,6 +45,9 @@
 - Capitals count as small letters. Digits, accented letters and marks that aren't keys are ignored.
 - In a paste, a tab or a line break only ends a word, so a pasted sentence needs its full stop. !, ?
   and # are ignored there.
+- A paste's length is counted in Unicode code points, ignored ones too. If it's too long, the narrator
+  says "That paste is too long." until the next key. On the book's page, in the help and in a window
+  that's too small, it does just what a short one does.
 - Every round is open from the start, and keeps its own sentence. Once all are won, Enter clears a
   finished sentence and stays in its round.
 - In a won round, the verdict on a sentence that scores less than the best gives that best.

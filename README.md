@@ -33,6 +33,9 @@ bright.
 | ? | Explains the rules, the roles and the trails |
 | Esc | Quits |
 
+You can paste up to 1,000 characters at a time. A longer paste is ignored whole, so long as your
+terminal marks it as a paste, which most do.
+
 Whenever you end a sentence that scores, your best in each round is saved in the book, and the next
 game starts from it. The book is `.hound-book` in your home folder, or the file that `--book FILE`
 names. It's plain text, which you may edit, and two games can share it.
@@ -77,6 +80,8 @@ The score:
   beat, and a tie isn't enough. No other key scores or wins anything.
 - No key or paste changes the score of any round but the one being played, lowers a best, or takes a
   win away. Only a replay changes what's typed in another round.
+- A paste of more than 1,000 characters changes no sentence or score, and brings on no save. That
+  a paste reaches the game in one piece is only tested.
 - Once the game finds that its window is too small, no key or paste changes any score or sentence.
   Measuring the window is only tested.
 - The round that's picked to play next is one that isn't won, unless they all are. That Enter goes
@@ -129,6 +134,8 @@ Most of these are compared with a plain model, which works from the displayed gr
   just the raised rounds have no hints.
 - That letters become the right words, and that pasting words and full stops does just what typing
   them would.
+- That a paste of 1,000 characters is typed, and that the narrator refuses a longer one, within two
+  seconds for 5 MB.
 - Which lines of the file count, that each of those earns what typing it would, and that the best of
   a round is the one kept, with none of its words or marks erased.
 - That every other line, blank or not, is written back unchanged and in order, and that none is added.

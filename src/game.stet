@@ -7,6 +7,8 @@ import ./hound { Hound }
 import ./rounds { Beat, Round }
 import ./score { Card }
 
+const max_paste_chars = 1000
+
 pub type Mode =
   | playing
   | reading_help
@@ -15,6 +17,7 @@ pub type Mode =
   // These only change the narrator's line, and last until the next key.
   | hinting
   | leaving
+  | refusing_paste
   | counting_stray_lines(Size)
   | reporting_failed_save(why: Text)
 
@@ -223,6 +226,7 @@ pub fn Game.handle(edit self, event: Event) -> Bool {
     :key(:char('!'), :plain | :shift) => @mode = :hinting
     :key(:char('#'), :plain | :shift) => @mode = :reading_book(@round_index)
     :key(:char(char), :plain | :shift) => @type_char(char)
+    :paste(text) if text.char_count() > max_paste_chars => @mode = :refusing_paste
     :paste(text) => for char in text.chars { @type_char(char) }
     :key(:enter, :plain) => if typed.is_finished() { @go_on() } else { @type_char('.') }
     :key(:tab, :plain) => typed.accept_suggestion()

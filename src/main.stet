@@ -5,6 +5,7 @@ import cli
 import io
 import screen_io { ScreenIo }
 import settings
+import system
 import terminal
 import extra/term_ui as ui
 import ./book_file
@@ -23,8 +24,9 @@ Options is cli.Cli { book as "--book FILE", beat as "--beat N" }
 // How long the program has to finish after a signal such as SIGTERM.
 const time_to_stop = 5s
 
-// The game has no use for the mouse, so the terminal keeps it for selecting text.
-const options = ui.Options { uses_mouse: false }
+// The game has no use for the mouse, so the terminal keeps it for selecting text. A paste has
+// to arrive whole, or the end of one that's too long could pass for a short one.
+const options = ui.Options { uses_mouse: false, max_paste_bytes: system.no_limit }
 
 fn book_path(named: cli.File?) -> Path {
   if named is some(file) { return file.path() }

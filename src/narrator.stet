@@ -11,6 +11,10 @@ pub fn remark(state: Game) -> Run {
   typed = state.typed()
   if state.mode is :leaving { return Run { text: leaving_warning, style: palette.trail } }
   if state.mode is :hinting { return Run { text: hint(state), style: palette.trail } }
+  if state.mode is :refusing_paste {
+    return Run { text: "That paste is too long.", style: palette.wrong }
+  }
+
   if state.mode is :counting_stray_lines(count) {
     return Run { text: stray_lines_text(count), style: palette.trail }
   }
