@@ -45,9 +45,9 @@ None.
 - Capitals count as small letters. Digits, accented letters and marks that aren't keys are ignored.
 - In a paste, a tab or a line break only ends a word, so a pasted sentence needs its full stop. !, ?
   and # are ignored there.
-- A paste's length is counted in Unicode code points, ignored ones too. If it's too long, the narrator
-  says "That paste is too long." until the next key. On the book's page, in the help and in a window
-  that's too small, it does just what a short one does.
+- A paste's length is counted in Unicode code points, ignored ones too. If it's too long, the
+  narrator says "That paste is too long." until the next key. On the book's page, in the help and in
+  a window that's too small, it does just what a short one does.
 - Every round is open from the start, and keeps its own sentence. Once all are won, Enter clears a
   finished sentence and stays in its round.
 - In a won round, the verdict on a sentence that scores less than the best gives that best.
@@ -67,7 +67,7 @@ None.
 - There's no home folder only if HOME is unset or empty. If it names a folder that doesn't exist, the
   game plays, and its saves fail.
 - A line that can count earns what its sentence would if typed in that round, so capitals and extra
-  white space don't matter.
+  white space don't matter. A space inside a word is skipped just when it would be in typing.
 - The lines that don't count go after the sentences. The narrator counts them until the first key,
   leaving out those that are empty or only white space.
 - A save never adds a blank line. It ends the last line with a line break if that had none, and drops

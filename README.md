@@ -96,8 +96,8 @@ The book:
   report. That it acts after every key, and what the file then holds, are only tested.
 - A game starts with its book's sentences, in the first round that isn't won, or round 1 if all are.
 - When a save combines the game's sentences with the file's, it takes the game's only where the file
-  has none or a worse one, and always does there. It keeps the lines that don't count, and
-  knows whether it had anything to add.
+  has none or a worse one, and always does there. It keeps the lines that don't count, and is
+  right about whether it had anything to add.
 - Opening the book's page, and any key or paste on it, changes no score and leaves nothing new to
   save. Only Enter there changes what's typed, by putting the chosen round's sentence in that round.
 
@@ -132,13 +132,14 @@ Most of these are compared with a plain model, which works from the displayed gr
 - That every round can still be won with `--beat 27`, and that no sentence could beat 28.
 - That `--beat` is read from the command line, that an N that can't be used stops the game, and that
   just the raised rounds have no hints.
-- That letters become the right words, and that pasting words and full stops does just what typing
-  them would.
+- That letters become the right words, and that a short paste of words and full stops does just what
+  typing them would.
 - That a paste of 1,000 characters is typed, and that the narrator refuses a longer one, within two
   seconds for 5 MB.
 - Which lines of the file count, that each of those earns what typing it would, and that the best of
   a round is the one kept, with none of its words or marks erased.
-- That every other line, blank or not, is written back unchanged and in order, and that none is added.
+- That every line that doesn't count is written back unchanged and in order, blank or not, and that
+  no blank line is added.
 - That a save happens before its win is shown, and that the file is whole and loses nothing through
   a kill, a power cut, a failing disk, a signal or several games saving at once.
 - That a sentence that scores restores a file that was deleted or overwritten, and that a save with
