@@ -66,9 +66,7 @@ fn is_bare_sentence(text: Str) -> Bool {
 pub fn Book.merge(edit self, cards: [Card]) -> Bool {
   require cards.size == @cards.size
 
-  claim result == any index, card in cards {
-    card.sentence is some(reader) and score.improves((old @cards)[index], reader)
-  }
+  claim result == (@cards != old @cards)
 
   // A round takes the game's sentence just when that's better, so a tie leaves the book's.
   claim every index, card in cards {
@@ -83,12 +81,12 @@ pub fn Book.merge(edit self, cards: [Card]) -> Bool {
   claim every index, card in old @cards { score.is_kept_or_bettered(card, @cards[index]) }
   claim @stray_lines == old @stray_lines
 
-  var has_taken_any = false
+  before = @cards
   for index, card in cards {
-    if card.sentence is some(reader) and @cards[index].record(reader) { has_taken_any = true }
+    if card.sentence is some(reader) { _ = @cards[index].record(reader) }
   }
 
-  has_taken_any
+  @cards != before
 }
 
 pub fn Book.to_text(self) -> Text {
