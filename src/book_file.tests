@@ -324,6 +324,7 @@ type Turns = List<(Meddling, Rank, Ending)> where it.size <= 4
 test "whatever befalls the file, it has a sentence as good as the one just ended, or the game says so" (
   turns: Turns,
 ) with scenarios {
+  set_time_limit(120s)
   at_home(() => {
     game = start_game()
     var in_file: Rank? = none, in_game: Rank? = none, is_read_only = false
