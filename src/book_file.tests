@@ -6,7 +6,7 @@ import server/scenarios {
   wait, start_command, write_file,
 }
 import ./main as program
-import ./player { ctrl_u, ctrl_w, down, escape, left, pasted, right }
+import ./player { ctrl_u, ctrl_w, down, escape, left, pasted, right, up }
 import ./rounds
 
 const home_book = "/home/ann/.hound-book"
@@ -19,7 +19,7 @@ fn at_home(scene: fn()) {
 type Running { process: HostProcess }
 
 fn Running.screen(self) -> Text {
-  var pane = tui.Pane.new(80, 24, 0)
+  var pane = tui.Pane.new(80, 23, 0)
   _ = pane.push(@process.terminal_output().bytes)
   pane.frame(0).text()
 }
@@ -37,8 +37,24 @@ fn Running.quit(self) -> Text {
   "Score{@process.stdout().split_text("Score").last() else ""}".trim()
 }
 
+// Presses the keys while the window is too small to show the game, and then enlarges it again.
+fn Running.press_while_shrunk(self, keys: Str, expected: Str) {
+  @shrink()
+  @process.type_text(keys)
+  wait(1s)
+  @process.resize(80, 23)
+  @press("", expected)
+}
+
+fn Running.shrink(self) {
+  @process.resize(70, 20)
+  @press("", "needs more room")
+}
+
+// Starts a game in the smallest window that can show it.
 fn start_game(arguments: Str = "") -> Running {
   game = Running { process: start_command(arguments, has_terminal: true) }
+  game.process.resize(80, 23)
   game.press("", "Grammar")
   game
 }
@@ -184,6 +200,28 @@ test "blank lines aren't counted, and outlive each save" with scenarios {
   })
 }
 
+test "a save drops a byte-order mark and a space inside a word, and ends the last line"
+    with scenarios {
+  at_home(() => {
+    write_file(home_book, "\u{feff}1: the old man the bo ats.\nmy note")
+    game = start_game()
+    expect game.shows(["Round 2:", "Score 2", "1 line of the book doesn't count."])
+    game.press("the complex houses the young.", "Round won!")
+    expect read_file(home_book) == "{harbor}{estate}my note\n"
+  })
+}
+
+test "a save follows a symbolic link, and leaves a hard link with the old book" with scenarios {
+  at_home(() => {
+    write_file("book", farm)
+    file_details.make_symlink("book", "soft")
+    file_details.make_hard_link("book", "hard")
+    start_game("--book soft").press("the old man the boats.", "Round won!")
+    expect read_file("book") == harbor + farm and read_file("hard") == farm
+    expect file_details.link_target("soft").utf8() == "book"
+  })
+}
+
 test "a replay runs the dog through its turn, and leaves the score and the file alone"
     with scenarios {
   at_home(() => {
@@ -222,6 +260,19 @@ test "a save that fails is tried again, however the game is quit" with scenarios
     }
 
     expect game.process.wait_for_exit(5s) is not none and read_file("new/book") == harbor
+  })
+}
+
+test "a home folder that doesn't exist fails each save, but doesn't stop the game" with scenarios {
+  scenarios.run(program.main, autostart: false, settings: ["HOME=/home/nobody"], () => {
+    game = start_game()
+    game.press("the old man the boats.", no_folder)
+    game.process.type_text("\x03")
+    expect game.process.wait_for_exit(5s) == 130
+    complaint = game.process.stderr()
+    expect complaint.contains("hound: couldn't save the book: ")
+      and complaint.contains("no such file or folder")
+    expect game.process.stdout().contains("Score 2, with 1 of 10 rounds won.")
   })
 }
 
@@ -276,6 +327,18 @@ test "a worse sentence saves all of the game's, but a replay saves nothing" with
     expect read_file(home_book) is none
     game.press("the old like boats.", "He retraced 1 word, and your best is 2.")
     expect read_file(home_book) == harbor + estate
+  })
+}
+
+test "a full stop after a replay saves" with scenarios {
+  at_home(() => {
+    write_file(home_book, harbor)
+    game = start_game()
+    remove_file(home_book)
+    game.press("#{up}\r", "Round won!")
+    expect game.shows(["Round 1:"]) and read_file(home_book) is none
+    game.process.type_text(".")
+    expect becomes_true(5s, () => read_file(home_book) == harbor)
   })
 }
 
@@ -587,5 +650,55 @@ test "--help describes --beat, and the highest N that it gives can be used" with
       "--beat N raise any lower distance to beat to N, at most {rounds.max_beat}"
     )
     expect start_game("--beat 27").shows(["To beat 27"])
+  })
+}
+
+test "each notice gives way to the next key, and what it hid comes back" with scenarios {
+  at_home(() => {
+    game = start_game()
+    game.press("the cat ", "He doesn't know that word.")
+    game.press("!", "Hint: the old …")
+    game.press(up, "He doesn't know that word.")
+    game.press(pasted("x".repeat(1001)), "That paste is too long.")
+    game.press("!", "Hint: the old …")
+  })
+}
+
+test "a hint outlasts the keys and pastes in a window that's too small" with scenarios {
+  at_home(() => {
+    game = start_game()
+    game.press("the old !", "Hint: the old man …")
+    wait(5s)  // The dog comes to rest.
+    before = game.screen()
+    game.press_while_shrunk("x" + pasted("man the boats.") + pasted("x".repeat(1001)), "Grammar")
+    expect game.screen() == before and read_file(home_book) is none
+  })
+}
+
+test "the book's page outlasts the keys in a window that's too small, where Esc quits"
+    with scenarios {
+  at_home(() => {
+    write_file(home_book, farm)
+    game = start_game()
+    game.press("#{down}{down}", "›  3 The farm")
+    game.press_while_shrunk("\r{down}", "›  3 The farm")
+    game.shrink()
+    expect game.quit() == "Score 4, with 1 of 10 rounds won."
+  })
+}
+
+test "Esc warns afresh after it has closed the book or the help" with scenarios {
+  at_home(() => {
+    warning = "Your score isn't saved. Press Esc again to quit."
+    game = start_game("--book new/book")
+    game.press("the old man the boats.", "Couldn't save the book")
+    game.press(escape, warning)
+    for (key, heading) in [("#", "THE BOOK"), ("?", "HOW TO LEAD")] {
+      game.press(key, heading)
+      game.press(escape, "Round won!")
+      game.press(escape, warning)
+    }
+
+    expect game.quit() == "Score 2, with 1 of 10 rounds won."
   })
 }

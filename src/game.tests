@@ -170,6 +170,36 @@ test "Esc asks again for an unsaved sentence in any round, and no key undoes qui
   expect state.mode is :over and state.total_score() == 2
 }
 
+test "a warning or a failed save closes the help or the book, so that the narrator is seen" {
+  var on_page = after("the old man the boats." + each("?", "#"))
+  var in_round = after("the old man the boats.")
+  if each(true, false) {
+    expect on_page.handle_while_hidden(:key(:escape, :plain))
+    in_round.press(:escape)
+  } else {
+    on_page.note_failed_save("no room")
+    in_round.note_failed_save("no room")
+  }
+
+  expect on_page == in_round
+}
+
+test "while the game is hidden, another key takes back the warning, and none undoes quitting" {
+  var state = after("the old man the boats.")
+  for key in [Key.escape, :tab] { _ = state.handle_while_hidden(:key(key, :plain)) }
+  expect state == after("the old man the boats.")
+  for key in [Key.escape, :escape, :tab, :escape] {
+    _ = state.handle_while_hidden(:key(key, :plain))
+  }
+
+  expect state.mode is :over
+}
+
+test "Ctrl-C and Ctrl-Z close the help, and are left for the terminal" {
+  var state = after("?")
+  expect not state.handle(:key(:char(each('c', 'z')), :ctrl)) and state == Game.new()
+}
+
 test "a save is due just when a sentence scores, even 0, a repeat or less than the best" {
   var state = after("the old boats fell.")
   expect state.saving is :due
