@@ -133,7 +133,9 @@ test "taking the game's line out of a saved file leaves every other line as it w
   if not (is_last_line_ended or "\n{text}".ends_with("\n\n")) { _ = text.pop() }
 
   var book = Book.from_text(text)
-  expect Game.new(book).mode == if notes > 0 { :counting_stray_lines(notes) } else { :playing }
+  opened = Game.new(book)
+  expect opened.mode is :playing
+  expect opened.notice == if notes > 0 { :stray_lines(notes) } else { none }
   _ = book.merge(Book.from_text(won).cards)
   expect book.to_text() == won + others
   expect rewritten(book.to_text()) == won + others

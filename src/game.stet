@@ -9,29 +9,18 @@ import ./score { Card }
 
 const max_paste_chars = 1000
 
-pub type Mode =
-  | playing
-  | reading_help
-  | reading_book(chosen: Size)
-  | over
-  // These only change the narrator's line, and last until the next key.
-  | hinting
-  | leaving
-  | refusing_paste
-  | counting_stray_lines(Size)
-  | reporting_failed_save(why: Text)
+pub type Mode = playing | reading_help | reading_book(chosen: Size) | over
+
+// What the narrator says in place of his usual line, until the next key.
+pub type Notice = hint | unsaved_score | long_paste | stray_lines(Size) | failed_save(why: Text)
 
 // A save that has failed isn't due again until another sentence scores.
 pub type Saving = done | due | failed
 
-// Esc asks again while a sentence is unsaved.
-fn Mode.after_escape(self, saving: Saving) -> Mode {
-  if self is :leaving | :over or saving is :done { :over } else { :leaving }
-}
-
 // Each round keeps its own sentence, so the player can leave it and come back.
 pub type Game {
   pub readonly mode: Mode = :playing,
+  pub readonly notice: Notice? = none,
   pub readonly round_index: Size = 0,
   pub readonly cards: List<Card>,
   pub readonly saving: Saving = :done,
@@ -43,6 +32,9 @@ pub type Game {
   claim @cards.size == rounds.all.size and @attempts.size == @cards.size
   claim @round_index < @cards.size
   claim if @mode is :reading_book(chosen) { chosen < @cards.size }
+
+  // No notice is hidden behind a page that doesn't show the narrator.
+  claim if @notice is not none { @mode is :playing }
 
   // Each round is scored by its own goal, but for a distance to beat that was lower than the
   // player's.
@@ -103,7 +95,7 @@ pub fn Game.new(saved: Book = Book.new(), beat: Beat = 0) -> Game {
   cards = saved.cards.map(card => card.raised_to(beat))
   strays = saved.strays_to_report()
   Game {
-    mode: if strays > 0 { :counting_stray_lines(strays) } else { :playing },
+    notice: if strays > 0 { :stray_lines(strays) } else { none },
     round_index: cards.find_where(card => not card.is_won()) else 0,
     cards,
     dog: Dog.at_end(Hound.new()),
@@ -155,7 +147,7 @@ pub spec fn Game.is_replaying(self) -> Bool {
 
 // This key ends the sentence on the screen, if the hound can take a full stop there.
 pub spec fn Game.is_full_stop(self, event: Event) -> Bool {
-  @mode is not :reading_help | :reading_book(_) | :over and match event {
+  @mode is :playing and match event {
     :key(:char('.'), :plain | :shift) => true
     :key(:enter, :plain) => not @typed().is_finished()
     else => false
@@ -209,32 +201,54 @@ pub fn Game.handle(edit self, event: Event) -> Bool {
     }
   }
 
-  if @mode is :over { return true }
-  if @mode is :reading_book(chosen) { return @handle_in_book(event, chosen) }
+  match @mode {
+    :playing => @handle_in_round(event)
+    :reading_help => @handle_in_help(event)
+    :reading_book(chosen) => @handle_in_book(event, chosen)
+    :over => true
+  }
+}
 
-  // Ctrl-C and Ctrl-Z have to reach the terminal's own handling, even from the help.
-  if @mode is :reading_help and event is not :key(:char('c' | 'z'), :ctrl) {
-    @mode = :playing
+fn Game.handle_in_round(edit self, event: Event) -> Bool {
+  // Esc goes by whether its warning is showing, so it comes before the notice is dismissed.
+  if event is :key(:escape, _) {
+    @quit_or_warn()
     return true
   }
 
-  mode = replace(edit @mode, :playing)
+  // Any key dismisses a notice, even one that does nothing else.
+  @notice = none
+  match event {
+    :key(:char('?'), :plain | :shift) => @mode = :reading_help
+    :key(:char('#'), :plain | :shift) => @mode = :reading_book(@round_index)
+    :key(:char('!'), :plain | :shift) => @announce(:hint)
+    :key(:right, :plain) => @visit((@round_index + 1) % @cards.size)
+    :key(:left, :plain) => @visit((@round_index - 1).floor_mod(@cards.size))
+    :key(:enter, :plain) if @typed().is_finished() => @go_on()
+    else => return @edit_sentence(event)
+  }
+
+  true
+}
+
+fn Game.edit_sentence(edit self, event: Event) -> Bool {
+  claim @round_index == old @round_index
+  claim if event is :key(:char('.'), :plain | :shift) | :key(:enter, :plain) {
+    score.is_scored((old self).card(), @card(), @typed().hound)
+  } else {
+    event is :paste(_) or @cards == old @cards
+  }
+
   edit typed = @attempts[@round_index]
   match event {
-    :key(:escape, _) => @mode = mode.after_escape(@saving)
-    :key(:char('?'), :plain | :shift) => @mode = :reading_help
-    :key(:char('!'), :plain | :shift) => @mode = :hinting
-    :key(:char('#'), :plain | :shift) => @mode = :reading_book(@round_index)
     :key(:char(char), :plain | :shift) => @type_char(char)
-    :paste(text) if text.char_count() > max_paste_chars => @mode = :refusing_paste
+    :paste(text) if text.char_count() > max_paste_chars => @announce(:long_paste)
     :paste(text) => for char in text.chars { @type_char(char) }
-    :key(:enter, :plain) => if typed.is_finished() { @go_on() } else { @type_char('.') }
+    :key(:enter, :plain) => @type_char('.')
     :key(:tab, :plain) => typed.accept_suggestion()
     :key(:backspace, :plain) | :key(:char('h'), :ctrl) => typed.erase_letter()
     :key(:char('w'), :ctrl) => typed.erase_word()
     :key(:char('u'), :ctrl) => typed = Attempt.new()
-    :key(:right, :plain) => @visit((@round_index + 1) % @cards.size)
-    :key(:left, :plain) => @visit((@round_index - 1).floor_mod(@cards.size))
     else => return false
   }
 
@@ -242,7 +256,16 @@ pub fn Game.handle(edit self, event: Event) -> Bool {
   true
 }
 
+fn Game.handle_in_help(edit self, event: Event) -> Bool {
+  @mode = :playing
+
+  // Ctrl-C and Ctrl-Z have to reach the terminal's own handling, even from the help.
+  event is not :key(:char('c' | 'z'), :ctrl)
+}
+
 fn Game.handle_in_book(edit self, event: Event, chosen: Size) -> Bool {
+  proved require @mode == :reading_book(chosen)
+
   match event {
     :key(:down, :plain) => @mode = :reading_book((chosen + 1) % @cards.size)
     :key(:up, :plain) => @mode = :reading_book((chosen - 1).floor_mod(@cards.size))
@@ -260,12 +283,29 @@ pub fn Game.handle_while_hidden(edit self, event: Event) -> Bool {
   claim @cards == old @cards and @attempts == old @attempts and @round_index == old @round_index
 
   if event is :key(:escape, _) {
-    @mode = @mode.after_escape(@saving)
+    @quit_or_warn()
     return true
   }
 
-  if @mode is :leaving { @mode = :playing }
+  // Only Esc's warning is shown in such a window, so the other notices wait to be seen.
+  if @notice == :unsaved_score { @notice = none }
   false
+}
+
+// Esc asks again while a sentence is unsaved.
+fn Game.quit_or_warn(edit self) {
+  if @mode is :over or @saving is :done or @notice == :unsaved_score {
+    @mode = :over
+    @notice = none
+  } else {
+    @announce(:unsaved_score)
+  }
+}
+
+// This closes the help or the book, since neither shows the narrator.
+fn Game.announce(edit self, take notice: Notice) {
+  @mode = :playing
+  @notice = notice
 }
 
 pub fn Game.move_dog(edit self) { @dog.step(@attempts[@round_index].hound) }
@@ -274,7 +314,7 @@ pub fn Game.note_save(edit self) { @saving = :done }
 
 pub fn Game.note_failed_save(edit self, why: Str) {
   @saving = :failed
-  @mode = :reporting_failed_save(why)
+  @announce(:failed_save(why))
 }
 
 fn Game.visit(edit self, index: Size) {
@@ -312,5 +352,6 @@ fn Game.go_on(edit self) {
     @visit(index)
   } else {
     @attempts[@round_index] = Attempt.new()
+    @dog = Dog.at_end(Hound.new())
   }
 }

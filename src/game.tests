@@ -164,7 +164,7 @@ test "Esc asks again for an unsaved sentence in any round, and no key undoes qui
   var state = after("the old man the boats.")
   state.press(:right)
   state.press(:escape)
-  expect state.mode is :leaving
+  expect state.notice == :unsaved_score
   state.press(:escape)
   state.type_text(rounds.all[1].solution)
   expect state.mode is :over and state.total_score() == 2

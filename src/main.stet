@@ -39,8 +39,7 @@ fn save_if_due(edit state: Game, path: Path) {
 
   // A save that's due is made, or else the player is told.
   claim if old state.saving is :due {
-    book_file.save returned _
-      or (state.saving is :failed and state.mode is :reporting_failed_save(_))
+    book_file.save returned _ or (state.saving is :failed and state.notice is some(:failed_save(_)))
   }
 
   if state.saving is not :due { return }

@@ -1,28 +1,16 @@
 // The line under the trails, which says what has just happened.
 import extra/tui { Run }
 import ./attempt { Attempt, Refusal }
-import ./game { Game }
+import ./game { Game, Notice }
 import ./palette
 import ./score
 
-pub const leaving_warning = "Your score isn't saved. Press Esc again to quit."
+pub const unsaved_warning = "Your score isn't saved. Press Esc again to quit."
 
 pub fn remark(state: Game) -> Run {
+  if state.notice is some(notice) { return announcement(state, notice) }
+
   typed = state.typed()
-  if state.mode is :leaving { return Run { text: leaving_warning, style: palette.trail } }
-  if state.mode is :hinting { return Run { text: hint(state), style: palette.trail } }
-  if state.mode is :refusing_paste {
-    return Run { text: "That paste is too long.", style: palette.wrong }
-  }
-
-  if state.mode is :counting_stray_lines(count) {
-    return Run { text: stray_lines_text(count), style: palette.trail }
-  }
-
-  if state.mode is :reporting_failed_save(why) {
-    return Run { text: "Couldn't save the book: {why}.", style: palette.wrong }
-  }
-
   if typed.refusal is some(refusal) {
     return Run { text: refusal_text(typed, refusal), style: palette.wrong }
   }
@@ -30,6 +18,16 @@ pub fn remark(state: Game) -> Run {
   if typed.is_finished() { return verdict(state) }
   if turn_text(typed) is some(text) { return Run { text, style: palette.retraced } }
   Run { text: "Next: {choices(typed)}", style: palette.faint }
+}
+
+fn announcement(state: Game, notice: Notice) -> Run {
+  match notice {
+    :hint => Run { text: hint(state), style: palette.trail }
+    :unsaved_score => Run { text: unsaved_warning, style: palette.trail }
+    :long_paste => Run { text: "That paste is too long.", style: palette.wrong }
+    :stray_lines(count) => Run { text: stray_lines_text(count), style: palette.trail }
+    :failed_save(why) => Run { text: "Couldn't save the book: {why}.", style: palette.wrong }
+  }
 }
 
 fn stray_lines_text(count: Size) -> Text {

@@ -40,7 +40,7 @@ pub fn show(edit state: Game) {
     if state.mode is :over { ui.quit() }
 
     if not has_room {
-      if state.mode is :leaving { ui.text(narrator.leaving_warning, style: palette.trail) }
+      if state.notice == :unsaved_score { ui.text(narrator.unsaved_warning, style: palette.trail) }
       ui.text("The hound needs more room. Make the window at least {min_columns} by {min_rows}.")
     } else if state.mode is :reading_help {
       ui.canvas((edit frame) => help.draw(edit frame))

@@ -126,7 +126,7 @@ test "Esc asks again while a sentence is unsaved" {
   expect screen("the old man the boats.{escape}").contains("Press Esc again")
   var (state, _) = play("the old man the boats.{escape}")
   expect state.handle(:key(:char('t'), :plain)) and state.handle(:key(:escape, :plain))
-  expect state.mode is :leaving
+  expect state.notice == :unsaved_score
   expect state.handle(:key(:escape, :plain)) and state.mode is :over
 }
 
