@@ -36,11 +36,8 @@ pub fn Book.strays_to_report(self) -> Size {
 }
 
 fn Book.add_line(edit self, line: Str) {
-  if read_line(line) is some((index, reader)) and @cards[index].accepts(reader) {
-    _ = @cards[index].record(reader)
-  } else {
-    @stray_lines.push(line)
-  }
+  has_scored = read_line(line) is some((index, reader)) and @cards[index].record(reader)
+  if not has_scored { @stray_lines.push(line) }
 }
 
 // Returns the index of a line's round, and the hound once the rest of the line has been typed.

@@ -340,10 +340,7 @@ fn Game.type_char(edit self, char: Char) {
   @dog.notice_erasing(typed.hound)
 
   // Even a repeat is saved, since the file may have lost what the card still has.
-  if char == '.' and @cards[@round_index].accepts(typed.hound) {
-    _ = @cards[@round_index].record(typed.hound)
-    @saving = :due
-  }
+  if char == '.' and @cards[@round_index].record(typed.hound) { @saving = :due }
 }
 
 // After a finished sentence, the player moves on if the round is won, and otherwise tries again.

@@ -82,9 +82,10 @@ pub spec fn is_scored(before: Card, after: Card, reader: Hound) -> Bool {
     }
 }
 
-// Returns true if the card now has this hound's sentence in place of what it had.
+// Keeps this hound's sentence if it's the best so far. Returns true if the card accepts it, kept or
+// not.
 pub fn Card.record(edit self, reader: Hound) -> Bool {
-  claim result == improves(old self, reader)
+  claim result == qualifies(@goal, reader)
   claim @goal == old @goal
   claim is_scored(old self, self, reader)
 
@@ -92,28 +93,31 @@ pub fn Card.record(edit self, reader: Hound) -> Bool {
   claim @best >= old @best
   claim if old @best >= 0 and reader.retraces.all(words => words == 0) { @best == old @best }
 
-  if not (@accepts(reader) and @is_beaten_by(reader)) { return false }
-  (@best, @sentence) = (reader.distance(), Frozen.of(reader))
+  if not @accepts(reader) { return false }
+  if @is_beaten_by(reader) { (@best, @sentence) = (reader.distance(), Frozen.of(reader)) }
   true
 }
 
 // A claim can't make a call that edits, so it calls this.
-fn after_recording(card: Card, reader: Hound) -> (Card, Bool) {
+fn after_recording(card: Card, reader: Hound) -> Card {
   var after = card
-  is_kept = after.record(reader)
-  (after, is_kept)
+  _ = after.record(reader)
+  after
 }
 
-// The distance to beat has no say in what a sentence scores, or in whether it's kept and saved.
 pub proof fn raising_changes_no_score(card: Card, beat: Size, reader: Hound) {
+  // The distance to beat has no say in whether a sentence is accepted, which brings on its save.
+  claim card.raised_to(beat).accepts(reader) == card.accepts(reader)
+
+  // Nor has it any in what the sentence scores, or in whether it's kept.
   claim if after_recording(card, reader) returns ordinary {
     if after_recording(card.raised_to(beat), reader) returns raised {
-      raised == (ordinary.0.raised_to(beat), ordinary.1)
+      raised == ordinary.raised_to(beat)
     }
   }
 }
 
-pub fn Card.accepts(self, reader: Hound) -> Bool {
+fn Card.accepts(self, reader: Hound) -> Bool {
   claim result == qualifies(@goal, reader)
 
   reader.has_read_sentence() and missing_words(@goal, reader.words).is_empty()
