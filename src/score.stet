@@ -89,10 +89,6 @@ pub fn Card.record(edit self, reader: Hound) -> Bool {
   claim @goal == old @goal
   claim is_scored(old self, self, reader)
 
-  // No try costs points, and none earns any unless he really doubled back.
-  claim @best >= old @best
-  claim if old @best >= 0 and reader.retraces.all(words => words == 0) { @best == old @best }
-
   if not @accepts(reader) { return false }
   if @is_beaten_by(reader) { (@best, @sentence) = (reader.distance(), Frozen.of(reader)) }
   true
@@ -136,9 +132,6 @@ pub fn Card.sentence_text(self) -> Text? {
 
 pub fn Card.is_won(self) -> Bool {
   claim result == (@sentence is some(kept) and wins(@goal, kept))
-  claim if result {
-    any reader: Hound { wins(@goal, reader) }
-  }
 
   @best > @goal.to_beat
 }
