@@ -21,12 +21,17 @@ pub fn save(path: Path, cards: [Card]) {
 
   io.update(path, wait: time_to_wait, contents => {
     text = (contents else []).utf8() else fail io.error(path, :not_utf8)
-    var merged = Book.from_text(text)
-    if merged.merge(cards) { merged.to_text().into_bytes() } else { copy text.bytes }
+
+    // An update doesn't replace the file if it gets back the bytes that it read.
+    (merged_text(Book.from_text(text), cards) else text).into_bytes()
   }) catch e {
     // An update needs permission to write, even if it would change nothing.
-    if e.reason is not :denied | :read_only { fail e }
-    var merged = load(path)
-    if merged.merge(cards) { fail e }
+    is_harmless = e.reason is :denied | :read_only and merged_text(load(path), cards) is none
+    if not is_harmless { fail e }
   }
+}
+
+// Returns the book's text with the game's sentences merged in, or none if they add nothing.
+fn merged_text(take saved: Book, cards: [Card]) -> Text? {
+  if saved.merge(cards) { saved.to_text() } else { none }
 }
