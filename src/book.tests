@@ -1,5 +1,6 @@
 import ./game { Game }
 import ./model
+import ./player { solution_text }
 
 fn rewritten(text: Str) -> Text { Book.from_text(text).to_text() }
 
@@ -62,7 +63,8 @@ test "a line that wouldn't score stays as it is, each time that it's there" {
 }
 
 test "every round's solution is read back, and wins" {
-  text = List.filled_by(rounds.all.size, at => "{at + 1}: {rounds.all[at].solution}\n").join("")
+  text =
+    List.filled_by(rounds.all.size, at => "{at + 1}: {solution_text(rounds.all[at])}\n").join("")
   expect rewritten(text) == text and Book.from_text(text).cards.all(card => card.is_won())
 }
 
@@ -72,7 +74,7 @@ test "any text that's written back reads as the same book" (text: Text) {
 }
 
 test "a line earns what typing it does, unless a mark has slipped into it" (at: u8, slip: u8) {
-  solution = rounds.all[0].solution
+  solution = solution_text(rounds.all[0])
   cut = at % solution.size
   slips = [" ", ".", ",", "7", "é", "X", ":", " the ", " giant ", "\u{2003}"]
   slipped = slips[slip % slips.size]
@@ -92,7 +94,7 @@ type Slip = char(Char) | full_stop | space | note(Text)
 type Slips = List<(u8, Slip)> where it.size <= 3
 
 test "whatever is written into a line, no word, digit or mark of it is erased" (slips: Slips) {
-  var sentence = copy rounds.all[0].solution
+  var sentence = copy solution_text(rounds.all[0])
   for (at, slip) in slips {
     sentence.insert(sentence.first_bytes(at % (sentence.size + 1)).size, match slip {
       :char(char) => "{char}"

@@ -6,7 +6,7 @@ import server/scenarios {
   wait, start_command, write_file,
 }
 import ./main as program
-import ./player { ctrl_u, ctrl_w, down, escape, left, pasted, right, up }
+import ./player { ctrl_u, ctrl_w, down, escape, left, pasted, right, solution_text, up }
 import ./rounds
 
 const home_book = "/home/ann/.hound-book"
@@ -99,7 +99,7 @@ test "--book names another file, and a book that wins every round starts in roun
     with scenarios {
   at_home(() => {
     write_file(home_book, untidy_book)
-    lines = List.filled_by(rounds.all.size, at => "{at + 1}: {rounds.all[at].solution}\n")
+    lines = List.filled_by(rounds.all.size, at => "{at + 1}: {solution_text(rounds.all[at])}\n")
     write_file("other", lines.join("") + "the end")
     shown = start_game("--book other").screen()
     expect shown.contains("Round 1:") and shown.contains("●".repeat(10))

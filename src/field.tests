@@ -1,6 +1,7 @@
 import random { Rng }
 import extra/tui { Style }
 import ./model
+import ./player { solution_text, spellings }
 import ./rounds
 
 // Draws the field with `rows` rows for the trails.
@@ -124,12 +125,8 @@ fn model_trails(words: [Text]) -> List<Text> {
   found
 }
 
-fn solution_words(round: rounds.Round) -> List<Text> {
-  round.solution.replace(".", " .").words().map(word => copy word)
-}
-
 test "after each word of each solution, the tree has just the model's trails" {
-  solution = solution_words(each(rounds.all))
+  solution = spellings(each(rounds.all).solution)
   for size in 1..=solution.size {
     words = solution[..size]
     expected = model_trails(words)
@@ -147,7 +144,7 @@ test "after each word of each solution, the tree has just the model's trails" {
 }
 
 test "in each solution, a word is marked with the times that the model retraces it" {
-  words = solution_words(each(rounds.all))
+  words = spellings(each(rounds.all).solution)
   var times = List.filled(words.size, 0)
   for size in 1..words.size {
     before = model.reading(words[..size]) else panic("a solution is readable")
@@ -168,7 +165,7 @@ test "the dog sleeps only once every round is won" {
   var state = Game.new()
   for index, round in rounds.all {
     var frame = Frame.new((80, 8))
-    expect state.handle(:paste(round.solution))
+    expect state.handle(:paste(solution_text(round)))
     while state.dog.is_running(state.typed().hound) { state.move_dog() }
     draw(edit frame, state)
     expect frame.text().contains("z Z") == (index == rounds.all.size - 1)

@@ -1,4 +1,5 @@
 import extra/tui { Key }
+import ./player { solution_text }
 
 fn Game.press(edit self, key: Key) { expect @handle(:key(key, :plain)) }
 
@@ -16,7 +17,7 @@ test "every round can be won, and Enter leads through them in order" {
   var state = Game.new()
   for index, round in rounds.all {
     expect state.round_index == index and not state.card().is_won()
-    state.type_text(round.solution)
+    state.type_text(solution_text(round))
     expect state.card().is_won()
     state.press(:enter)
   }
@@ -134,9 +135,9 @@ test "raising the distance changes no distance, score, kept sentence or save" (
 test "Enter skips the rounds that are won" {
   var state = Game.new()
   state.press(:right)
-  state.type_text(rounds.all[1].solution)
+  state.type_text(solution_text(rounds.all[1]))
   state.press(:left)
-  state.type_text(rounds.all[0].solution)
+  state.type_text(solution_text(rounds.all[0]))
   state.press(:enter)
   expect state.round_index == 2
 }
@@ -166,7 +167,7 @@ test "Esc asks again for an unsaved sentence in any round, and no key undoes qui
   state.press(:escape)
   expect state.notice == :unsaved_score
   state.press(:escape)
-  state.type_text(rounds.all[1].solution)
+  state.type_text(solution_text(rounds.all[1]))
   expect state.mode is :over and state.total_score() == 2
 }
 

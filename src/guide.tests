@@ -23,9 +23,10 @@ test "the words that can come next are bright, and the rest are dim" {
 
 test "after each word of each solution, the bright words are those that the model can read" {
   var tester = Player.new(), words = List<Text>()
-  for word in each(rounds.all).solution.trim_suffix(".").words() {
-    frame = tester.press("{word} ")
-    words.push(word)
+  for word in each(rounds.all).solution {
+    if word is :stop { break }
+    frame = tester.press("{word.name} ")
+    words.push(word.name)
     listed = model.listed_words.keys()
     expect bright(frame) == listed.filter(next => model.reading(words + [next]) is not none)
     expect dim(frame) == listed.filter(next => model.reading(words + [next]) is none)

@@ -4,6 +4,7 @@ import ./attempt { Attempt, Refusal }
 import ./game { Game, Notice }
 import ./palette
 import ./score
+import ./vocabulary
 
 pub const unsaved_warning = "Your score isn't saved. Press Esc again to quit."
 
@@ -42,12 +43,12 @@ fn stray_lines_text(count: Size) -> Text {
 fn hint(state: Game) -> Text {
   if state.is_round_raised() { return "No hints in a raised round." }
 
-  solution = state.round().solution.replace(".", " .").words().map(word => copy word)
-  typed = state.typed().hound.words.map(word => copy word.spelling())
+  solution = state.round().solution
+  typed = state.typed().hound.words
   var known = 0
   while known < solution.size and typed.get(known) == solution[known] { known += 1 }
-  shown = solution.first_items(known + 1).join(" ").replace(" .", ".")
-  if shown.ends_with(".") { "Hint: {shown}" } else { "Hint: {shown} …" }
+  shown = vocabulary.written(solution.first_items(known + 1))
+  if known + 1 < solution.size { "Hint: {shown} …" } else { "Hint: {shown}" }
 }
 
 fn verdict(state: Game) -> Run {

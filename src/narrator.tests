@@ -18,8 +18,9 @@ fn model_choices(text: Str) -> Text {
 
 test "after each word of each solution, he lists just the roles that the model can read next" {
   var text = ""
-  for word in each(rounds.all).solution.trim_suffix(".").words() {
-    text.add("{word} ")
+  for word in each(rounds.all).solution {
+    if word is :stop { break }
+    text.add("{word.name} ")
     shown = said(text)
     expect shown.contains("sends him back") or shown.contains("Next: {model_choices(text)} ─")
   }

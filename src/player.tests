@@ -3,8 +3,9 @@ import extra/term_ui as ui
 import extra/tui { Frame }
 import ./book { Book }
 import ./game { Game }
-import ./rounds { Beat }
+import ./rounds { Beat, Round }
 import ./view
+import ./vocabulary { Word }
 
 pub const backspace = "\x7f"
 pub const escape = "\x1b"
@@ -17,6 +18,12 @@ pub const right = "\x1b[C"
 
 // Returns what a terminal sends when the text is pasted.
 pub fn pasted(text: Str) -> Text { "\x1b[200~{text}\x1b[201~" }
+
+// Returns the keys that type a round's solution.
+pub fn solution_text(round: Round) -> Text { vocabulary.written(round.solution) }
+
+// A player, like the model, knows words only by how they're spelled.
+pub fn spellings(words: [Word]) -> List<Text> { words.map(word => copy word.spelling()) }
 
 // A Session runs the view with no terminal.
 pub type Player { state: Game, session: ui.Session }

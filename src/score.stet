@@ -127,7 +127,7 @@ fn Card.is_beaten_by(self, reader: Hound) -> Bool {
 // The sentence as it's written, with its full stop.
 pub fn Card.sentence_text(self) -> Text? {
   reader = try @sentence
-  reader.words.map(word => word.spelling()).join(" ").replace(" .", ".")
+  vocabulary.written(reader.words)
 }
 
 pub fn Card.is_won(self) -> Bool {

@@ -1,7 +1,7 @@
 import random
 import extra/tui { Style }
 import ./model
-import ./player { Player, after, backspace, ctrl_u, ctrl_w, left, right }
+import ./player { Player, after, backspace, ctrl_u, ctrl_w, left, right, spellings }
 import ./rounds { Beat }
 
 fn rows(frame: Frame) -> List<Text> {
@@ -122,9 +122,9 @@ fn Paper.verdict(self) -> Text {
 type Move = word(u8) | solution(Bool) | tie | stop | enter | erase_word | clear | back | forward
 
 // Returns the keys for these words. A word that's refused is erased again.
-fn Paper.type_words(edit self, text: Str) -> Text {
+fn Paper.type_words(edit self, words: [Text]) -> Text {
   var keys = ""
-  for word in text.words() {
+  for word in words {
     if word != "." and @sheets[@at].is_finished() { @keep_words(0) }
     is_read = @add(word)
     keys.add(if word == "." { "." } else if is_read { "{word} " } else { "{word} {ctrl_w}" })
@@ -136,13 +136,13 @@ fn Paper.type_words(edit self, text: Str) -> Text {
 // Makes a move on paper, and returns the keys that make it in the game.
 fn Paper.play(edit self, move: Move) -> Text {
   match move {
-    :word(choice) => @type_words(model.listed_words.keys()[choice % model.listed_words.size])
+    :word(choice) => @type_words([model.listed_words.keys()[choice % model.listed_words.size]])
     :solution(is_own) => {
       round = rounds.all[if is_own { @at } else { (@at + 1) % @sheets.size }]
-      @play(:clear) + @type_words(round.solution.replace(".", " ."))
+      @play(:clear) + @type_words(spellings(round.solution))
     }
-    :tie => @play(:clear) + @type_words("the old like boats .")
-    :stop => @type_words(".")
+    :tie => @play(:clear) + @type_words(["the", "old", "like", "boats", "."])
+    :stop => @type_words(["."])
     :enter => {
       if @sheets[@at].is_finished() { @go_on() } else { _ = @add(".") }
       "\r"

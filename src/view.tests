@@ -1,6 +1,6 @@
 // A Session runs the view with no terminal.
 import ./model
-import ./player { backspace, ctrl_u, ctrl_w, escape, right }
+import ./player { backspace, ctrl_u, ctrl_w, escape, right, solution_text, spellings }
 import ./rounds
 import ./vocabulary
 
@@ -21,7 +21,7 @@ fn screen(typing: Str = "") -> Text { play(typing).1 }
 fn sentence(typing: Str) -> Text {
   (state, _) = play(typing)
   typed = state.typed()
-  "{typed.hound.words.map(word => word.spelling()).join(" ")}|{typed.draft}"
+  "{spellings(typed.hound.words).join(" ")}|{typed.draft}"
 }
 
 // Returns the rows between the guide's heading and the line of keys.
@@ -252,7 +252,7 @@ test "whatever is typed, points come only from a finished sentence in its own ro
     before = state
     match move {
       :word(word) => session.send_keys("{word.spelling()} ")
-      :solve => session.send_keys(state.round().solution)
+      :solve => session.send_keys(solution_text(state.round()))
       :typing(text) => session.send_event(:paste(text.replace(".", "")))
       :press(key) => session.send_event(:key(key, :plain))
       :clear => session.send_keys(ctrl_u)

@@ -42,6 +42,17 @@ pub fn Word.spelling(self) -> Str {
   if self is :stop { "." } else { @name }
 }
 
+// A space goes between words, but not before the full stop.
+pub fn written(words: [Word]) -> Text {
+  var text = ""
+  for at, word in words {
+    if at > 0 and word is not :stop { text.add(" ") }
+    text.add(word.spelling())
+  }
+
+  text
+}
+
 pub fn find(spelling: Str) -> Word? { Word.all.first_where(word => word.spelling() == spelling) }
 
 // The words that are typed with letters, which is all but the full stop.
@@ -49,6 +60,12 @@ pub const spelled: List<Word> = Word.all.filter(word => word is not :stop)
 
 expect find("man") == :man and find(".") == :stop
 expect find(each("", "stop", "ma", "cat")) is none
+
+test written {
+  []                           => ""
+  [:the, :horse]               => "the horse"
+  [:the, :horse, :fell, :stop] => "the horse fell."
+}
 
 test "no word lists a role twice, and most words have several" {
   for word in Word.all { expect Set.of(word.roles).size == word.roles.size }
