@@ -1,63 +1,13 @@
-// These tests run whole games, as processes on one simulated machine.
+// What whole games read from the book's file, and what they leave in it.
 import file_details
-import extra/tui
 import server/scenarios {
-  HostProcess, becomes_true, read_file, read_file_bytes, remove_file, run_command, set_disk_fault,
-  wait, start_command, write_file,
+  becomes_true, read_file, read_file_bytes, remove_file, run_command, set_disk_fault, wait,
+  write_file,
 }
 import ./main as program
-import ./player { ctrl_u, ctrl_w, down, escape, left, pasted, right, solution_text, up }
+import ./player { ctrl_w, down, escape, left, pasted, right, solution_text, up }
 import ./rounds
-
-const home_book = "/home/ann/.hound-book"
-
-fn at_home(scene: fn()) {
-  files: List<(Str, [u8])> = [("/home/ann/notes", "")]
-  scenarios.run(program.main, autostart: false, settings: ["HOME=/home/ann"], files: files, scene)
-}
-
-type Running { process: HostProcess }
-
-fn Running.screen(self) -> Text {
-  var pane = tui.Pane.new(80, 23, 0)
-  _ = pane.push(@process.terminal_output().bytes)
-  pane.frame(0).text()
-}
-
-// Types the keys, and waits for the screen to show the text.
-fn Running.press(self, keys: Str, expected: Str) {
-  @process.type_text(keys)
-  expect becomes_true(5s, () => @screen().contains(expected))
-}
-
-// Presses Esc once, and returns the line that's printed on the way out.
-fn Running.quit(self) -> Text {
-  @process.type_text(escape)
-  expect @process.wait_for_exit(5s) == 0
-  "Score{@process.stdout().split_text("Score").last() else ""}".trim()
-}
-
-// Presses the keys while the window is too small to show the game, and then enlarges it again.
-fn Running.press_while_shrunk(self, keys: Str, expected: Str) {
-  @shrink()
-  @process.type_text(keys)
-  wait(1s)
-  @process.resize(80, 23)
-  @press("", expected)
-}
-
-fn Running.shrink(self) {
-  @process.resize(70, 20)
-  @press("", "needs more room")
-}
-
-// Starts a game in the smallest window that can show it.
-fn start_game(arguments: Str = "") -> Running {
-  game = Running { process: start_command(arguments, has_terminal: true) }
-  game.process.resize(80, 23)
-  game.press("", "Grammar")
-  game
-}
+import ./running { at_home, estate, farm, harbor, home_book, start_game }
 
 const untidy_book = """
   3: the horse fell.
@@ -67,10 +17,6 @@ const untidy_book = """
   1: the old like boats.
   1: the old man the boats fell.
   """
-
-const harbor = "1: the old man the boats.\n"
-const estate = "2: the complex houses the young.\n"
-const farm = "3: the horse raced past the barn fell.\n"
 
 test "with no book, the game starts from nothing, and makes no file" with scenarios {
   at_home(() => {
@@ -297,12 +243,6 @@ test "a save that fails is reported until the next key, and made up by the next 
     expect read_file("new/book") == harbor + farm
     expect game.quit() == "Score 6, with 2 of 10 rounds won."
   })
-}
-
-// Types a sentence afresh, so that the verdict that's waited for can't be an earlier one's.
-fn Running.retype(self, sentence: Str, expected: Str) {
-  @press(ctrl_u, "Next:")
-  @press(sentence, expected)
 }
 
 test "typing a win again puts it back in a file that has lost it" with scenarios {
@@ -543,8 +483,6 @@ test "a paste of 1,001 characters is ignored, and one of 1,000 is typed" with sc
   })
 }
 
-fn Running.shows(self, texts: [Str]) -> Bool { texts.all(text => @screen().contains(text)) }
-
 test "--beat raises the distance to beat, and a sentence that falls short is still saved"
     with scenarios {
   at_home(() => {
@@ -562,16 +500,6 @@ test "--beat raises the distance to beat, and a sentence that falls short is sti
     expect next.shows(["Round 2:", "●○○○○○○○○○  Score 2"])
     next.press(left, "To beat 1   Best 2")
   })
-}
-
-// Returns one column of the book's page, which has a word or a number for each round.
-fn Running.book_column(self, heading: Str) -> Text {
-  @press("#", "THE BOOK")
-  rows = @screen().replace("›", " ").lines().map(row => copy row)
-  at = rows[2].bytes.find_bytes(heading) else panic("there's no such column")
-  cells = rows[3..].filter(row => not row.first_bytes(6).is_blank()).first_items(rounds.all.size)
-  @press("#", "Grammar")
-  cells.filter_map(row => row[at..].words().first().map(cell => copy cell)).join(" ")
 }
 
 test "--beat leaves the higher rounds their own distances and their hints" with scenarios {
