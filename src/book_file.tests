@@ -21,7 +21,7 @@ const untidy_book = """
 test "with no book, the game starts from nothing, and makes no file" with scenarios {
   at_home(() => {
     game = start_game()
-    expect game.screen().contains("Round 1:") and not game.screen().contains("count")
+    expect game.shows(["Round 1:"]) and not game.shows(["count"])
     expect game.quit() == "Score 0, with 0 of 10 rounds won." and read_file(home_book) is none
   })
 }
@@ -31,10 +31,7 @@ test "the game starts from the book, and counts its stray lines until the first 
   at_home(() => {
     write_file(home_book, untidy_book)
     game = start_game()
-    for text in ["Round 2:", "Score 2", "Distance 0", "3 lines of the book don't count."] {
-      expect game.screen().contains(text)
-    }
-
+    expect game.shows(["Round 2:", "Score 2", "Distance 0", "3 lines of the book don't count."])
     game.press("t", "Next:")
     expect game.quit() == "Score 2, with 1 of 10 rounds won."
       and read_file(home_book) == untidy_book
@@ -47,9 +44,8 @@ test "--book names another file, and a book that wins every round starts in roun
     write_file(home_book, untidy_book)
     lines = List.filled_by(rounds.all.size, at => "{at + 1}: {solution_text(rounds.all[at])}\n")
     write_file("other", lines.join("") + "the end")
-    shown = start_game("--book other").screen()
-    expect shown.contains("Round 1:") and shown.contains("●".repeat(10))
-    expect shown.contains("1 line of the book doesn't count.")
+    game = start_game("--book other")
+    expect game.shows(["Round 1:", "●".repeat(10), "1 line of the book doesn't count."])
   })
 }
 
@@ -68,7 +64,7 @@ test "with no home folder, it plays only if --book names a file" with scenarios 
   scenarios.run(program.main, autostart: false, settings: [each("OTHER=1", "HOME=")], () => {
     result = run_command("")
     expect result.exit_code == 1 and result.stderr.contains("there's no home folder")
-    expect start_game("--book mine").screen().contains("Round 1:")
+    expect start_game("--book mine").shows(["Round 1:"])
   })
 }
 
@@ -80,7 +76,7 @@ test "a win that has been shown outlives a kill" with scenarios {
     expect read_file(home_book) == harbor
 
     second = start_game()
-    for text in ["Round 2:", "Score 2", "Distance 0"] { expect second.screen().contains(text) }
+    expect second.shows(["Round 2:", "Score 2", "Distance 0"])
     expect second.quit() == "Score 2, with 1 of 10 rounds won."
   })
 }
@@ -105,9 +101,7 @@ test "a save tidies the file, and keeps the lines that don't count" with scenari
   at_home(() => {
     write_file(home_book, untidy_book)
     start_game().press("the complex houses the young.", "Score 5")
-    expect read_file(home_book) == """
-      1: the old man the boats.
-      2: the complex houses the young.
+    expect read_file(home_book) == harbor + estate + """
       3: the horse fell.
       2: the old man the boats.
       11: the old man the boats.
@@ -175,15 +169,12 @@ test "a replay runs the dog through its turn, and leaves the score and the file 
     write_file(home_book, farm + harbor)
     game = start_game()
     game.press("the complex #{down}\r", "Round 3:")
-    for text in ["Distance 4", "Best 4", "Score 6", "Round won!"] {
-      expect game.screen().contains(text)
-    }
-
+    expect game.shows(["Distance 4", "Best 4", "Score 6", "Round won!"])
     game.press("", "o_ ° U)")  // This is the dog, facing back.
     game.press(ctrl_w, "“fell” sends him back 4 words")
     game.press(".", "Round won!")
     game.press(left, "Round 2:")
-    expect game.screen().contains("the  complex") and game.screen().contains("✓complex")
+    expect game.shows(["the  complex", "✓complex"])
     expect game.quit() == "Score 6, with 2 of 10 rounds won."
       and read_file(home_book) == farm + harbor
   })
@@ -195,7 +186,7 @@ test "a save that fails is tried again, however the game is quit" with scenarios
   at_home(() => {
     game = start_game("--book new/book")
     game.press("the old man the boats.", no_folder)
-    expect game.screen().contains("Score 2")
+    expect game.shows(["Score 2"])
     game.press(escape, "Press Esc again")
     write_file("new/notes", "")
     match each("Esc", "Ctrl-C", "SIGTERM", "SIGHUP") {
@@ -381,9 +372,7 @@ test "two games share a book" with scenarios {
     second.press("the old like boats.", "you need 2")
     second.press("{right}{right}the horse raced past the barn fell.", "Round won!")
     expect read_file(home_book) == harbor + farm
-
-    shown = start_game().screen()
-    expect shown.contains("Round 2:") and shown.contains("Score 6")
+    expect start_game().shows(["Round 2:", "Score 6"])
   })
 }
 
@@ -439,7 +428,7 @@ test "whatever fails in a save, the file is the old book or the new" with scenar
     })
 
     after = "{harbor}{farm}a note\n"
-    if game.screen().contains("Round won!") {
+    if game.shows(["Round won!"]) {
       expect read_file(home_book) == after
     } else {
       expect [before, after].any(text => read_file(home_book) == text)
@@ -529,7 +518,7 @@ test "a tie with --beat doesn't win, in the book that --book names" with scenari
 
 test "--beat opens a round again that the book had won, and leaves the file alone" with scenarios {
   at_home(() => {
-    before = "1: the boats sailed past the old barn fell.\n2: the complex houses the young.\n{farm}"
+    before = "1: the boats sailed past the old barn fell.\n{estate}{farm}"
     write_file(home_book, before)
     expect start_game().shows(["Round 4:"])
 
@@ -544,7 +533,7 @@ test "a raised game and an ordinary one share a book" with scenarios {
     (first, second) = (start_game("--beat 4"), start_game())
     second.press("the old man the boats.", "Round won!")
     first.press("{right}the complex houses the young.", "He retraced 3 words, and you need 5.")
-    expect read_file(home_book) == "{harbor}2: the complex houses the young.\n"
+    expect read_file(home_book) == harbor + estate
     expect start_game().shows(["Round 3:", "Score 5"])
   })
 }
