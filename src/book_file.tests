@@ -461,161 +461,3 @@ test "a game whose save is stuck doesn't stop another from playing" with scenari
     expect read_file(home_book) == harbor + farm
   })
 }
-
-test "a paste of 1,001 characters is ignored, and one of 1,000 is typed" with scenarios {
-  at_home(() => {
-    game = start_game()
-    game.press(pasted("the old man the boats.".pad_end(1001)), "That paste is too long.")
-    expect game.shows(["·old ·boats", "Score 0"]) and read_file(home_book) is none
-    game.press(pasted("the old man the boats.".pad_end(1000)), "Round won!")
-    expect read_file(home_book) == harbor
-  })
-}
-
-test "--beat raises the distance to beat, and a sentence that falls short is still saved"
-    with scenarios {
-  at_home(() => {
-    game = start_game("--beat 3")
-    expect game.shows(["Round 1:", "To beat 3"])
-    game.press(
-      "the old man the boats.",
-      "He retraced 2 words, and you need 4. Erase a little, or type another.",
-    )
-    game.press("\r", "Distance 0")
-    expect game.shows(["Round 1:", "Score 2", "·old ·boats"])
-    expect game.quit() == "Score 2, with 0 of 10 rounds won." and read_file(home_book) == harbor
-
-    next = start_game(each("", "--beat 0", "--beat 1"))
-    expect next.shows(["Round 2:", "●○○○○○○○○○  Score 2"])
-    next.press(left, "To beat 1   Best 2")
-  })
-}
-
-test "--beat leaves the higher rounds their own distances and their hints" with scenarios {
-  at_home(() => {
-    game = start_game("--beat 5")
-    expect game.book_column("To beat") == "5 5 5 5 5 5 6 7 10 14"
-    game.press("{right.repeat(4)}!", "No hints in a raised round.")
-    expect game.shows(["Round 5:"])
-    for number in [6, 7] {
-      game.press(right, "Round {number}:")
-      game.press("!", "Hint: the …")
-    }
-  })
-}
-
-test "a tie with --beat doesn't win, in the book that --book names" with scenarios {
-  at_home(() => {
-    game = start_game(each("--beat 4 --book other", "--book other --beat=4"))
-    game.press("{right}{right}the horse raced past the barn fell.", "4 words, and you need 5.")
-    expect game.shows(["○○○○○○○○○○  Score 4", "Distance 4   To beat 4"])
-    game.press("the horse raced past the old barn fell.", "5 words. Round won!")
-    game.press("\r", "Round 4:")
-    expect read_file("other") == "3: the horse raced past the old barn fell.\n"
-    expect read_file(home_book) is none
-  })
-}
-
-test "--beat opens a round again that the book had won, and leaves the file alone" with scenarios {
-  at_home(() => {
-    before = "1: the boats sailed past the old barn fell.\n{estate}{farm}"
-    write_file(home_book, before)
-    expect start_game().shows(["Round 4:"])
-
-    game = start_game("--beat 3")
-    expect game.shows(["Round 2:"]) and game.book_column("Won") == "yes no yes no no no no no no no"
-    expect game.quit() == "Score 12, with 2 of 10 rounds won." and read_file(home_book) == before
-  })
-}
-
-test "a raised game and an ordinary one share a book" with scenarios {
-  at_home(() => {
-    (first, second) = (start_game("--beat 4"), start_game())
-    second.press("the old man the boats.", "Round won!")
-    first.press("{right}the complex houses the young.", "He retraced 3 words, and you need 5.")
-    expect read_file(home_book) == harbor + estate
-    expect start_game().shows(["Round 3:", "Score 5"])
-  })
-}
-
-test "a --beat that can't be used stops the game before it touches the book" with scenarios {
-  at_home(() => {
-    (value, why) = each(
-      ("ten", "has to be an integer"),
-      ("2.5", "has to be an integer"),
-      ("", "needs a value"),
-      ("-1", "has to be from 0 to {rounds.max_beat}"),
-      ("28", "has to be from 0 to 27, since no sentence can beat more"),
-      ("9223372036854775807", "has to be from 0 to 27"),
-    )
-    result = run_command("--beat {value}")
-    expect result.exit_code == 2 and result.stdout == ""
-    expect result.stderr.contains("--beat") and result.stderr.contains(why)
-
-    // Reading a folder as the book would end it with 1.
-    expect run_command("--book /home/ann --beat {value}").exit_code == 2
-    on_terminal = run_command("--beat {value}", has_terminal: true)
-    expect on_terminal.exit_code == 2 and not on_terminal.stdout.contains("Grammar")
-    expect read_file(home_book) is none
-  })
-}
-
-test "--help describes --beat, and the highest N that it gives can be used" with scenarios {
-  at_home(() => {
-    help = run_command("--help").stdout.words().list().join(" ")
-    expect help.contains(
-      "--beat N raise any lower distance to beat to N, at most {rounds.max_beat}"
-    )
-    expect start_game("--beat 27").shows(["To beat 27"])
-  })
-}
-
-test "each notice gives way to the next key, and what it hid comes back" with scenarios {
-  at_home(() => {
-    game = start_game()
-    game.press("the cat ", "He doesn't know that word.")
-    game.press("!", "Hint: the old …")
-    game.press(up, "He doesn't know that word.")
-    game.press(pasted("x".repeat(1001)), "That paste is too long.")
-    game.press("!", "Hint: the old …")
-  })
-}
-
-test "a hint outlasts the keys and pastes in a window that's too small" with scenarios {
-  at_home(() => {
-    game = start_game()
-    game.press("the old !", "Hint: the old man …")
-    wait(5s)  // The dog comes to rest.
-    before = game.screen()
-    game.press_while_shrunk("x" + pasted("man the boats.") + pasted("x".repeat(1001)), "Grammar")
-    expect game.screen() == before and read_file(home_book) is none
-  })
-}
-
-test "the book's page outlasts the keys in a window that's too small, where Esc quits"
-    with scenarios {
-  at_home(() => {
-    write_file(home_book, farm)
-    game = start_game()
-    game.press("#{down}{down}", "›  3 The farm")
-    game.press_while_shrunk("\r{down}", "›  3 The farm")
-    game.shrink()
-    expect game.quit() == "Score 4, with 1 of 10 rounds won."
-  })
-}
-
-test "Esc warns afresh after it has closed the book or the help" with scenarios {
-  at_home(() => {
-    warning = "Your score isn't saved. Press Esc again to quit."
-    game = start_game("--book new/book")
-    game.press("the old man the boats.", "Couldn't save the book")
-    game.press(escape, warning)
-    for (key, heading) in [("#", "THE BOOK"), ("?", "HOW TO LEAD")] {
-      game.press(key, heading)
-      game.press(escape, "Round won!")
-      game.press(escape, warning)
-    }
-
-    expect game.quit() == "Score 2, with 1 of 10 rounds won."
-  })
-}

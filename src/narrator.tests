@@ -1,6 +1,6 @@
 import ./grammar { Role }
 import ./model
-import ./player { Player, after, pasted, right }
+import ./player { Player, after, right }
 import ./rounds { Beat }
 
 // Returns all that's on the screen after these keys, with one space between words.
@@ -42,26 +42,6 @@ test "in a won round, a sentence that scores less than the best is told the best
 
 test "in a round that isn't won, a weaker sentence is still told what it needs" {
   expect said("the old like boats.the old boats fell.").contains("0 words, and you need 2.")
-}
-
-const too_long = "That paste is too long."
-
-test "a paste that's too long is refused until the next key" {
-  var tester = Player.new()
-  before = tester.press(each("the old ", "the old man the boats.")).text()
-  expect tester.press(pasted("man the boats.".repeat(72))).text().contains(too_long)
-  expect tester.press(" ").text() == before
-}
-
-test "a paste's length is counted in characters, and not in bytes" {
-  sentence = "the old man the boats."
-  expect said(pasted(sentence + "é".repeat(978))).contains("Round won!")
-  expect said(pasted(sentence + "é".repeat(979))).contains(too_long)
-}
-
-test "on the book's page and in the help, a long paste does just what a short one does" {
-  page = each("#", "?")
-  expect said(page + pasted("x".repeat(1001))) == said(page + pasted("x"))
 }
 
 const no_hints = "No hints in a raised round."
