@@ -1,10 +1,4 @@
-import ./vocabulary { Word }
-
-fn after(words: [Word]) -> Hound {
-  var reader = Hound.new()
-  for word in words { expect reader.read(word) }
-  reader
-}
+import ./helpers { hound_after }
 
 // Returns the positions where he turns around, and the one where he stops.
 fn turning_points(reader: Hound) -> List<Int> {
@@ -20,21 +14,20 @@ fn turning_points(reader: Hound) -> List<Int> {
 }
 
 test "he runs back to the fork, and then on to the end" {
-  expect turning_points(after([:the, :old, :man, :the, :boats])) == [17, 5, 29]
+  expect turning_points(hound_after("the old man the boats")) == [17, 5, 29]
 }
 
 test "he runs the whole of a long turn, and each turn of several" {
-  expect turning_points(after([:the, :horse, :raced, :past, :the, :barn, :fell])) == [36, 12, 42]
-  expect turning_points(after([:the, :complex, :houses, :the, :young, :stop]))
-    == [22, 5, 34, 27, 37]
+  expect turning_points(hound_after("the horse raced past the barn fell")) == [36, 12, 42]
+  expect turning_points(hound_after("the complex houses the young .")) == [22, 5, 34, 27, 37]
 }
 
 test "he never turns on a sentence that he read rightly" {
-  expect turning_points(after([:the, :horse, :fell, :stop])) == [21]
+  expect turning_points(hound_after("the horse fell .")) == [21]
 }
 
 test "he jumps back over an erased word" {
-  var reader = after([:the, :old, :man, :the]), dog = Dog.at_end(reader)
+  var reader = hound_after("the old man the"), dog = Dog.at_end(reader)
   reader.forget_word()
   dog.notice_erasing(reader)
   expect dog.position == 17 and not dog.is_running(reader)

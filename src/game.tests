@@ -7,7 +7,7 @@ fn Game.type_text(edit self, text: Str) {
   for char in text.chars { @press(:char(char)) }
 }
 
-fn after(text: Str) -> Game {
+fn game_after(text: Str) -> Game {
   var state = Game.new()
   state.type_text(text)
   state
@@ -25,7 +25,7 @@ test "every round can be won, and Enter leads through them in order" {
   expect state.rounds_won() == rounds.all.size and state.next_unwon_round() is none
 }
 
-expect after("the old man the boats.").total_score() == 2
+expect game_after("the old man the boats.").total_score() == 2
 
 test "a sentence that's unfinished, unreadable or short of a word scores nothing" {
   text = each(
@@ -34,23 +34,24 @@ test "a sentence that's unfinished, unreadable or short of a word scores nothing
     "the old man the boats x.",
     "the old man the ducks.",
   )
-  expect after(text).typed().hound.distance() == 2 and after(text).total_score() == 0
+  expect game_after(text).typed().hound.distance() == 2 and game_after(text).total_score() == 0
 }
 
 test "a tie scores, but doesn't win, and Enter clears it for another try" {
-  var state = after("the old like boats.")
+  var state = game_after("the old like boats.")
   expect state.total_score() == 1 and state.rounds_won() == 0
   state.press(:enter)
   expect state.round_index == 0 and state.typed().hound.words.is_empty()
 }
 
 test "only a round's best sentence counts" {
-  expect after("the old man the boats.".repeat(3)).total_score() == 2
-  expect after("the old man the boats.the old boats fell.").total_score() == 2
-  expect after("the old man the boats.the old boats sailed past the barn fell.").total_score() == 4
+  expect game_after("the old man the boats.".repeat(3)).total_score() == 2
+  expect game_after("the old man the boats.the old boats fell.").total_score() == 2
+  expect game_after("the old man the boats.the old boats sailed past the barn fell.").total_score()
+    == 4
 }
 
-fn kept(text: Str) -> Text? { after(text).card().sentence_text() }
+fn kept(text: Str) -> Text? { game_after(text).card().sentence_text() }
 
 test "a round keeps the sentence with the longest distance, then the fewest words, then the first" {
   longer = "the old man the giant boats."
@@ -68,7 +69,7 @@ test "a round keeps a sentence that scores 0, but none that doesn't score" {
 }
 
 test "a sentence stays with its round, and doesn't score in another" {
-  var state = after("the old man the boats ")
+  var state = game_after("the old man the boats ")
   state.press(:left)
   state.type_text(".")
   expect state.round_index == rounds.all.size - 1 and state.total_score() == 0
@@ -85,7 +86,7 @@ test "a paste scores as typing would" {
   )
   var pasted = Game.new()
   expect pasted.handle(:paste(text))
-  expect pasted.cards == after(text).cards and pasted.typed() == after(text).typed()
+  expect pasted.cards == game_after(text).cards and pasted.typed() == game_after(text).typed()
 }
 
 const pieces: List<Text> = [
@@ -107,7 +108,7 @@ test "a paste of words leaves the whole game as typing them would, whatever came
   ticks: u8,
   later: Pieces,
 ) {
-  var typed = after(text_of(earlier))
+  var typed = game_after(text_of(earlier))
   for _ in 0..ticks { typed.move_dog() }
   var pasted = copy typed
   typed.type_text(text_of(later))
@@ -162,7 +163,7 @@ test "Enter goes on to a round that the book wins only in an ordinary game" {
 }
 
 test "Esc asks again for an unsaved sentence in any round, and no key undoes quitting" {
-  var state = after("the old man the boats.")
+  var state = game_after("the old man the boats.")
   state.press(:right)
   state.press(:escape)
   expect state.notice == :unsaved_score
@@ -172,8 +173,8 @@ test "Esc asks again for an unsaved sentence in any round, and no key undoes qui
 }
 
 test "a warning or a failed save closes the help or the book, so that the narrator is seen" {
-  var on_page = after("the old man the boats." + each("?", "#"))
-  var in_round = after("the old man the boats.")
+  var on_page = game_after("the old man the boats." + each("?", "#"))
+  var in_round = game_after("the old man the boats.")
   if each(true, false) {
     expect on_page.handle_while_hidden(:key(:escape, :plain))
     in_round.press(:escape)
@@ -186,9 +187,9 @@ test "a warning or a failed save closes the help or the book, so that the narrat
 }
 
 test "while the game is hidden, another key takes back the warning, and none undoes quitting" {
-  var state = after("the old man the boats.")
+  var state = game_after("the old man the boats.")
   for key in [Key.escape, :tab] { _ = state.handle_while_hidden(:key(key, :plain)) }
-  expect state == after("the old man the boats.")
+  expect state == game_after("the old man the boats.")
   for key in [Key.escape, :escape, :tab, :escape] {
     _ = state.handle_while_hidden(:key(key, :plain))
   }
@@ -197,12 +198,12 @@ test "while the game is hidden, another key takes back the warning, and none und
 }
 
 test "Ctrl-C and Ctrl-Z close the help, and are left for the terminal" {
-  var state = after("?")
+  var state = game_after("?")
   expect not state.handle(:key(:char(each('c', 'z')), :ctrl)) and state == Game.new()
 }
 
 test "a save is due just when a sentence scores, even 0, a repeat or less than the best" {
-  var state = after("the old boats fell.")
+  var state = game_after("the old boats fell.")
   expect state.saving is :due
   state.note_failed_save("no room")
   state.type_text("the horse fell.")
@@ -219,7 +220,7 @@ test "a save is due just when a sentence scores, even 0, a repeat or less than t
 }
 
 test "the dog is at the end of the sentence after an erasure or a change of round" {
-  var state = after("the old man the ")
+  var state = game_after("the old man the ")
   while state.dog.is_running(state.typed().hound) { state.move_dog() }
   expect state.handle(:key(:char('h'), :ctrl))  // Some terminals send Ctrl-H for Backspace.
   expect state.typed().draft == "the" and state.dog.position == 17
@@ -230,17 +231,17 @@ test "the dog is at the end of the sentence after an erasure or a change of roun
 }
 
 test "a replay starts the dog again, and doesn't retry a save that failed" {
-  var state = after("the old man the boats.")
+  var state = game_after("the old man the boats.")
   while state.dog.is_running(state.typed().hound) { state.move_dog() }
   state.note_failed_save("no room")
   state.press(:char('#'))
   state.press(:enter)
-  expect state.dog == after("the old man the boats.").dog and state.dog.position == 0
+  expect state.dog == game_after("the old man the boats.").dog and state.dog.position == 0
   expect state.saving is :failed
 }
 
 test "the dog runs a pasted sentence from its start, when it replaces a finished one" {
-  var state = after("the horse fell.")
+  var state = game_after("the horse fell.")
   while state.dog.is_running(state.typed().hound) { state.move_dog() }
   expect state.handle(:paste("the old man the boats."))
   expect state.dog.position == 0

@@ -1,6 +1,6 @@
 import extra/tui { Style }
 import ./model
-import ./player { Player, after, backspace, ctrl_u, ctrl_w }
+import ./player { Player, backspace, ctrl_u, ctrl_w, frame_after }
 import ./rounds
 
 // Returns the listed words that the guide shows in a style, from left to right and top to bottom.
@@ -15,10 +15,10 @@ fn bright(frame: Frame) -> List<Text> { words_in(frame, Style { bold: true }) }
 fn dim(frame: Frame) -> List<Text> { words_in(frame, Style { dim: true }) }
 
 test "the words that can come next are bright, and the rest are dim" {
-  expect dim(after("")) == ["that", "fell", "like"]
-  expect bright(after("the horse fell the barn ")).join(" ")
+  expect dim(frame_after("")) == ["that", "fell", "like"]
+  expect bright(frame_after("the horse fell the barn ")).join(" ")
     == "horse barn complex light giant man dog ship train boats houses ducks hounds hunts flies races police people fish like past near"
-  expect bright(after("ducks fell past the old barn ducks ")).is_empty()
+  expect bright(frame_after("ducks fell past the old barn ducks ")).is_empty()
 }
 
 test "after each word of each solution, the bright words are those that the model can read" {
@@ -36,10 +36,10 @@ test "after each word of each solution, the bright words are those that the mode
 test "a draft, a refusal or an erased word doesn't change which words are bright" {
   keys =
     each("ma", "the ", "cat ", ".", "boats {ctrl_w}", "boats {backspace}", "{ctrl_u}the horse ")
-  expect bright(after("the horse {keys}")) == bright(after("the horse "))
+  expect bright(frame_after("the horse {keys}")) == bright(frame_after("the horse "))
 }
 
 test "after the full stop, the bright words are those that can start the next sentence" {
-  expect dim(after("the horse fell.")) == ["that", "fell", "like"]
-  expect bright(after("the horse fell.")) == bright(after(""))
+  expect dim(frame_after("the horse fell.")) == ["that", "fell", "like"]
+  expect bright(frame_after("the horse fell.")) == bright(frame_after(""))
 }

@@ -1,43 +1,34 @@
 import random
+import ./helpers { hound_after }
 import ./model
-import ./vocabulary
-
-fn after(text: Str) -> Hound {
-  var hound = Hound.new()
-  for spelling in text.words() {
-    expect hound.read(vocabulary.find(spelling) else panic("no such word"))
-  }
-
-  hound
-}
 
 fn labels(roles: [Role]) -> List<Text> { roles.map(role => copy role.label) }
 
 test "the old man the boats" {
-  expect after("the old man").readings == [[:the, :adj, :noun], [:the, :folk, :verb]]
-  hound = after("the old man the boats .")
+  expect hound_after("the old man").readings == [[:the, :adj, :noun], [:the, :folk, :verb]]
+  hound = hound_after("the old man the boats .")
   expect labels(hound.current()).join(" ") == "the folk verb the nouns ."
   expect hound.retraces == [0, 0, 0, 2, 0, 0] and hound.has_read_sentence()
   expect hound.dead_ends == [DeadEnd { reading: [:the, :adj, :noun], was_followed: true }]
 }
 
-expect after("the horse raced past the barn fell .").retraces == [0, 0, 0, 0, 0, 0, 4, 0]
-expect after("the horse raced past the barn .").distance() == 0
-expect after("the dog that hunts ducks the police .").distance() == 1
+expect hound_after("the horse raced past the barn fell .").retraces == [0, 0, 0, 0, 0, 0, 4, 0]
+expect hound_after("the horse raced past the barn .").distance() == 0
+expect hound_after("the dog that hunts ducks the police .").distance() == 1
 
 test "a full stop can turn him, and each turn adds to the distance" {
-  expect after("the complex houses the young .").retraces == [0, 0, 0, 2, 0, 1]
+  expect hound_after("the complex houses the young .").retraces == [0, 0, 0, 2, 0, 1]
 }
 
 test "a word that no reading can take leaves him as he was" {
-  var hound = after("the horse")
-  expect not hound.read(each(Word.the, Word.stop)) and hound == after("the horse")
+  var hound = hound_after("the horse")
+  expect not hound.read(each(Word.the, Word.stop)) and hound == hound_after("the horse")
 }
 
 test "erasing a word takes back the distance that it earned" {
-  var hound = after("the old man the")
+  var hound = hound_after("the old man the")
   hound.forget_word()
-  expect hound == after("the old man") and hound.distance() == 0
+  expect hound == hound_after("the old man") and hound.distance() == 0
 }
 
 type Step = erase | any_word(Word) | fitting_word(u8)
@@ -75,7 +66,7 @@ fn compare_with_model(steps: [Step]) -> Int {
   }
 
   // No claim covers his dead ends, which mustn't keep a trace of an erased or refused word either.
-  expect hound == after(hound.words.map(word => word.spelling()).join(" "))
+  expect hound == hound_after(hound.words.map(word => word.spelling()).join(" "))
   hound.distance()
 }
 

@@ -86,11 +86,11 @@ pub fn openings(goal: Str) -> List<(Text, Text)> {
 // Returns each text that could be left to read after roles with these labels.
 pub fn remainders(labels: [Text]) -> List<Text> {
   var goals: List<Text> = ["Sentence"]
-  for label in labels { goals = after(goals, label) }
+  for label in labels { goals = goals_after(goals, label) }
   goals
 }
 
-pub fn after(goals: [Text], label: Str) -> List<Text> {
+pub fn goals_after(goals: [Text], label: Str) -> List<Text> {
   var rests = List<Text>()
   for (first, rest) in goals.flat_map(goal => openings(goal)) {
     if first == label { rests.push_unique(rest) }
@@ -105,7 +105,7 @@ pub fn first_reading(words: [List<Text>], goals: [Text]) -> List<Text>? {
   if goals.is_empty() { return none }
   labels = words.first() else return List<Text>()
   for label in labels {
-    if first_reading(words[1..], after(goals, label)) is some(rest) { return [label] + rest }
+    if first_reading(words[1..], goals_after(goals, label)) is some(rest) { return [label] + rest }
   }
 
   none
@@ -121,7 +121,7 @@ pub fn all_readings(words: [Text], goals: [Text]) -> List<List<Text>> {
   if goals.is_empty() { return [] }
   word = words.first() else return [List<Text>()]
   roles_of(word).flat_map(label => {
-    all_readings(words[1..], after(goals, label)).map(rest => [label] + rest)
+    all_readings(words[1..], goals_after(goals, label)).map(rest => [label] + rest)
   })
 }
 

@@ -43,7 +43,7 @@ pub fn Player.press(edit self, keys: Str) -> Frame {
 }
 
 // Returns what the screen shows after these keys, in a new game.
-pub fn after(keys: Str, beat: Beat = 0) -> Frame {
+pub fn frame_after(keys: Str, beat: Beat = 0) -> Frame {
   var tester = Player.new(beat: beat)
   tester.press(keys)
 }

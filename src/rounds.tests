@@ -39,8 +39,8 @@ data Search {
   distances: Map<List<Trail>, Int> = Map(),
 }
 
-fn Search.after(edit self, goals: List<Text>, label: Text) -> List<Text> {
-  @rests.get_or_insert_by((goals, label), () => model.after(goals, label).sorted())
+fn Search.goals_after(edit self, goals: List<Text>, label: Text) -> List<Text> {
+  @rests.get_or_insert_by((goals, label), () => model.goals_after(goals, label).sorted())
 }
 
 // Returns the trails after a word with these roles, and the words that it makes him retrace.
@@ -50,7 +50,7 @@ fn Search.read(edit self, trails: [Trail], labels: [Text]) -> (List<Trail>, Int)
     fork = max(fork, trail.fork)
     for label in labels {
       // He never turns to a trail for something that a likelier one can read too.
-      goals = @after(trail.goals, label).filter(goal => not taken.has(goal))
+      goals = @goals_after(trail.goals, label).filter(goal => not taken.has(goal))
       if goals.is_empty() { continue }
       taken.extend(goals)
       if next.is_empty() { retraced = fork }

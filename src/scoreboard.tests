@@ -1,7 +1,7 @@
 import random
 import extra/tui { Style }
 import ./model
-import ./player { Player, after, backspace, ctrl_u, ctrl_w, left, right, spellings }
+import ./player { Player, backspace, ctrl_u, ctrl_w, frame_after, left, right, spellings }
 import ./rounds { Beat }
 
 fn rows(frame: Frame) -> List<Text> {
@@ -9,7 +9,7 @@ fn rows(frame: Frame) -> List<Text> {
 }
 
 test "the score adds up every round's best, and a round that has only scored isn't marked as won" {
-  expect rows(after("the old like boats.{right}the complex houses the young.{right}")) == [
+  expect rows(frame_after("the old like boats.{right}the complex houses the young.{right}")) == [
     "LEAD THE HOUND ASTRAY Round 3: The farm ○●○○○○○○○○ Score 4",
     "Use ·horse ·fell Distance 0 To beat 3 Best 0",
   ]
@@ -17,7 +17,7 @@ test "the score adds up every round's best, and a round that has only scored isn
 
 test "erasing lowers the distance, but not the best or the score" {
   erasing = each(ctrl_w.repeat(3), backspace.repeat(11), "{ctrl_u}the old man ")
-  expect rows(after("the old man the boats.{erasing}")) == [
+  expect rows(frame_after("the old man the boats.{erasing}")) == [
     "LEAD THE HOUND ASTRAY Round 1: The harbor ●○○○○○○○○○ Score 2",
     "Use ✓old ·boats Distance 0 To beat 1 Best 2",
   ]
@@ -29,12 +29,12 @@ fn text_in(frame: Frame, row: Size, style: Style) -> Text {
 
 test "green is kept for a round that's won, a word that's used and a distance that would win" {
   green = Style { color: :green, bold: true }
-  expect text_in(after("the old like boats.{right}"), 0, green) == ""
-  expect text_in(after("the old man the boats.{right}"), 0, green) == "●"
-  expect text_in(after("the old like boats "), 1, green) == " ✓old ✓boats"
-  expect text_in(after("the old man the "), 1, green) == " ✓oldDistance 2"
-  expect text_in(after("the old man the boats.{right}", beat: 2), 0, green) == ""
-  expect text_in(after("the old man the ", beat: 2), 1, green) == " ✓old"
+  expect text_in(frame_after("the old like boats.{right}"), 0, green) == ""
+  expect text_in(frame_after("the old man the boats.{right}"), 0, green) == "●"
+  expect text_in(frame_after("the old like boats "), 1, green) == " ✓old ✓boats"
+  expect text_in(frame_after("the old man the "), 1, green) == " ✓oldDistance 2"
+  expect text_in(frame_after("the old man the boats.{right}", beat: 2), 0, green) == ""
+  expect text_in(frame_after("the old man the ", beat: 2), 1, green) == " ✓old"
 }
 
 // A round as a player could keep it on paper. `distances` has the total after each of the words.
