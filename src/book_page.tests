@@ -1,10 +1,10 @@
-import ./player { Player, backspace, ctrl_u, ctrl_w, down, escape, frame_after, left, right, up }
+import ./player { Player, backspace, ctrl_u, ctrl_w, down, escape, left, right, screen_after, up }
 
 fn spaced(text: Str) -> Text { text.words().list().join(" ") }
 
 // Returns the number of the round that's chosen after these keys.
 fn chosen_after(keys: Str) -> Int? {
-  (_, some(rest)) = spaced(frame_after(keys).text()).cut_text("› ") else return none
+  (_, some(rest)) = spaced(screen_after(keys)).cut_text("› ") else return none
   (try rest.words().first()).to_int()
 }
 
@@ -56,8 +56,8 @@ test "Esc and # go back with nothing changed, whatever was typed or pasted on th
 }
 
 test "# is ignored in a paste, and only closes the help" {
-  expect frame_after("\x1b[200~the old# man the boats.#\x1b[201~").text().contains("Round won!")
-  expect frame_after("?#").text().contains("Grammar")
+  expect screen_after("\x1b[200~the old# man the boats.#\x1b[201~").contains("Round won!")
+  expect screen_after("?#").contains("Grammar")
 }
 
 test "Enter puts the book's sentence in place of what was typed, to be changed as if typed" {
@@ -71,8 +71,8 @@ test "Enter puts the book's sentence in place of what was typed, to be changed a
 }
 
 test "for a round with no sentence, Enter just goes there" {
-  expect frame_after("{right}the complex hou{left}#{down}\r").text()
-    == frame_after("{right}the complex hou{left}{right}").text()
+  expect screen_after("{right}the complex hou{left}#{down}\r")
+    == screen_after("{right}the complex hou{left}{right}")
 }
 
 test "the page gives the raised distances to beat, and counts the wins by them" {

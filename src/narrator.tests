@@ -1,11 +1,11 @@
 import ./grammar { Role }
 import ./model
-import ./player { Player, frame_after, right }
+import ./player { Player, right, screen_after }
 import ./rounds { Beat }
 
 // Returns all that's on the screen after these keys, with one space between words.
 fn said(keys: Str, beat: Beat = 0) -> Text {
-  frame_after(keys, beat).text().words().map(word => copy word).join(" ")
+  screen_after(keys, beat).words().map(word => copy word).join(" ")
 }
 
 // The roles that the model can read after these words.

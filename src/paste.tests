@@ -1,6 +1,6 @@
 // The limit on a paste's length. game.tests compares a short paste with typing.
 import server/scenarios { read_file }
-import ./player { Player, frame_after, pasted }
+import ./player { Player, pasted, screen_after }
 import ./running { at_home, harbor, home_book, start_game }
 
 const too_long = "That paste is too long."
@@ -14,14 +14,13 @@ test "a paste that's too long is refused until the next key" {
 
 test "a paste's length is counted in characters, and not in bytes" {
   sentence = "the old man the boats."
-  expect frame_after(pasted(sentence + "é".repeat(978))).text().contains("Round won!")
-  expect frame_after(pasted(sentence + "é".repeat(979))).text().contains(too_long)
+  expect screen_after(pasted(sentence + "é".repeat(978))).contains("Round won!")
+  expect screen_after(pasted(sentence + "é".repeat(979))).contains(too_long)
 }
 
 test "on the book's page and in the help, a long paste does just what a short one does" {
   page = each("#", "?")
-  expect frame_after(page + pasted("x".repeat(1001))).text()
-    == frame_after(page + pasted("x")).text()
+  expect screen_after(page + pasted("x".repeat(1001))) == screen_after(page + pasted("x"))
 }
 
 test "a paste of 1,001 characters is ignored, and one of 1,000 is typed" with scenarios {

@@ -1,4 +1,4 @@
-// A player for the tests, who presses keys and sees only the screen.
+// A player for the tests, who presses keys and looks at the screen.
 import extra/term_ui as ui
 import extra/tui { Frame }
 import ./book { Book }
@@ -26,7 +26,7 @@ pub fn solution_text(round: Round) -> Text { vocabulary.written(round.solution) 
 pub fn spellings(words: [Word]) -> List<Text> { words.map(word => copy word.spelling()) }
 
 // A Session runs the view with no terminal.
-pub type Player { state: Game, session: ui.Session }
+pub type Player { pub readonly state: Game, pub session: ui.Session }
 
 // `saved` is the text of the book that the game starts from.
 pub fn Player.new(saved: Str = "", rows: Int = 24, beat: Beat = 0) -> Player {
@@ -35,11 +35,16 @@ pub fn Player.new(saved: Str = "", rows: Int = 24, beat: Beat = 0) -> Player {
 
 pub fn Player.has_quit(self) -> Bool { @session.has_quit() }
 
+// Has the game take whatever its session has been sent, and returns what the screen then shows.
+pub fn Player.look(edit self) -> Frame {
+  edit state = @state
+  @session.render((edit provider) => with ui.View = edit provider { view.show(edit state) })
+}
+
 // Returns what the screen shows after these keys.
 pub fn Player.press(edit self, keys: Str) -> Frame {
   @session.send_keys(keys)
-  edit state = @state
-  @session.render((edit provider) => with ui.View = edit provider { view.show(edit state) })
+  @look()
 }
 
 // Returns what the screen shows after these keys, in a new game.
@@ -47,3 +52,5 @@ pub fn frame_after(keys: Str, beat: Beat = 0) -> Frame {
   var tester = Player.new(beat: beat)
   tester.press(keys)
 }
+
+pub fn screen_after(keys: Str, beat: Beat = 0) -> Text { frame_after(keys, beat).text() }

@@ -1,26 +1,15 @@
-// A Session runs the view with no terminal.
 import ./model
-import ./player { backspace, ctrl_u, ctrl_w, escape, right, solution_text, spellings }
+import ./player {
+  Player, backspace, ctrl_u, ctrl_w, escape, right, screen_after, solution_text, spellings,
+}
 import ./rounds
 import ./vocabulary
 
-fn render(edit session: ui.Session, edit state: Game) -> Text {
-  session.render((edit provider) => with ui.View = edit provider { show(edit state) }).text()
-}
-
-fn play(typing: Str) -> (Game, Text) {
-  var state = Game.new(), session = ui.Session.new((80, 24))
-  session.send_keys(typing)
-  shown = render(edit session, edit state)
-  (state, shown)
-}
-
-fn screen(typing: Str = "") -> Text { play(typing).1 }
-
 // Returns the words that the hound has read, and then the draft.
 fn sentence(typing: Str) -> Text {
-  (state, _) = play(typing)
-  typed = state.typed()
+  var tester = Player.new()
+  _ = tester.press(typing)
+  typed = tester.state.typed()
   "{spellings(typed.hound.words).join(" ")}|{typed.draft}"
 }
 
@@ -37,7 +26,7 @@ const model_guide_rows = List.filled_by(model.grammar_lines.size, row => {
 
 test "the screen shows just the grammar and the word list that the model works from" {
   expect model.word_lines.size == model.grammar_lines.size
-  expect guide_rows(screen()) == model_guide_rows
+  expect guide_rows(screen_after("")) == model_guide_rows
 }
 
 test "the hound knows just the listed words, and ranks their roles as they're listed" {
@@ -72,90 +61,97 @@ test "erasing works by the letter, the word and the sentence" {
 
 test "a word that's refused stays to be corrected, and the screen says why" {
   expect sentence("the old man cat.") == "the old man|cat"
-  expect screen("the cat ").contains("He doesn't know that word.")
-  expect screen("the the ").contains("No trail takes “the”. Next: adj, noun, nouns, folk")
-  expect screen("the horse.").contains("It can't end there.")
-  expect not screen("the cat {backspace}").contains("doesn't know")
+  expect screen_after("the cat ").contains("He doesn't know that word.")
+  expect screen_after("the the ").contains("No trail takes “the”. Next: adj, noun, nouns, folk")
+  expect screen_after("the horse.").contains("It can't end there.")
+  expect not screen_after("the cat {backspace}").contains("doesn't know")
 }
 
 test "the screen says why he doubled back" {
-  expect screen("the old man the ")
+  expect screen_after("the old man the ")
     .contains("“the” sends him back 2 words: “old” is now a noun for people.")
 }
 
 test "the screen shows the round's goal, and how near the sentence is" {
-  expect screen().contains("Use  ·old ·boats") and screen().contains("and surprise him.")
-  shown = screen("the old man the ")
+  expect screen_after("").contains("Use  ·old ·boats")
+    and screen_after("").contains("and surprise him.")
+  shown = screen_after("the old man the ")
   expect shown.contains("Use  ✓old ·boats") and shown.contains("Distance 2   To beat 1   Best 0")
 }
 
 test "a finished sentence gets a verdict" {
-  expect screen("the old man the boats.").contains("He retraced 2 words. Round won!")
-  expect screen("the old like boats.").contains("He retraced 1 word, and you need 2.")
-  expect screen("the horse fell.").contains("No score: it needs “old” and “boats”.")
+  expect screen_after("the old man the boats.").contains("He retraced 2 words. Round won!")
+  expect screen_after("the old like boats.").contains("He retraced 1 word, and you need 2.")
+  expect screen_after("the horse fell.").contains("No score: it needs “old” and “boats”.")
 }
 
 test "the dog acts out a turn, and then the screen rests" {
-  var state = Game.new(), session = ui.Session.new((80, 24)), has_faced_back = false
-  session.send_keys("the old man the ")
+  var tester = Player.new(), has_faced_back = false
+  tester.session.send_keys("the old man the ")
   for _ in 0..60 {
-    if render(edit session, edit state).contains("o_ ° U)") { has_faced_back = true }
-    session.advance(dog.tick)
+    if tester.look().text().contains("o_ ° U)") { has_faced_back = true }
+    tester.session.advance(dog.tick)
   }
 
-  expect has_faced_back and render(edit session, edit state).contains("(U ° _o")
-  expect session.next_timeout() is none
+  expect has_faced_back and tester.look().text().contains("(U ° _o")
+  expect tester.session.next_timeout() is none
 }
 
 test "the help explains the roles, and the key that closes it does nothing else" {
-  expect screen("the ?").contains("done   a passive participle")
-  expect sentence("the ?xo") == "the|o" and screen("the ?x").contains("Grammar")
+  expect screen_after("the ?").contains("done   a passive participle")
+  expect sentence("the ?xo") == "the|o" and screen_after("the ?x").contains("Grammar")
   expect sentence("the ?" + each(ctrl_u, ctrl_w, backspace)) == "the|"
 }
 
 test "a hint gives one more word than the player has found" {
-  expect screen("!").contains("Hint: the …")
-  expect screen("the old dog !").contains("Hint: the old man …")
-  expect screen("the old man the boats" + each(" !", ".!")).contains("Hint: the old man the boats.")
-  expect not screen("!t").contains("Hint")
+  expect screen_after("!").contains("Hint: the …")
+  expect screen_after("the old dog !").contains("Hint: the old man …")
+  expect screen_after("the old man the boats" + each(" !", ".!"))
+    .contains("Hint: the old man the boats.")
+  expect not screen_after("!t").contains("Hint")
 }
 
 // Only main saves, so a sentence that scores in these tests stays unsaved.
 test "Esc asks again while a sentence is unsaved" {
-  expect play(escape).0.mode is :over
-  expect screen("the old man the boats.{escape}").contains("Press Esc again")
-  var (state, _) = play("the old man the boats.{escape}")
-  expect state.handle(:key(:char('t'), :plain)) and state.handle(:key(:escape, :plain))
-  expect state.notice == :unsaved_score
-  expect state.handle(:key(:escape, :plain)) and state.mode is :over
+  var tester = Player.new()
+  _ = tester.press(escape)
+  expect tester.state.mode is :over
+
+  tester = Player.new()
+  for keys in ["the old man the boats.", "t"] {
+    expect tester.press(keys + escape).text().contains("Press Esc again") and not tester.has_quit()
+  }
+
+  _ = tester.press(escape)
+  expect tester.state.mode is :over
 }
 
 test "a screen of any size shows all of the grammar and the words, or asks for room" (
   columns: u8,
   rows: u8,
 ) {
-  var state = Game.new(), session = ui.Session.new((Int(columns), Int(rows)))
-  session.send_keys("the fish raced like the old dog train like ")
-  shown = render(edit session, edit state)
+  var tester = Player.new()
+  tester.session.resize((Int(columns), Int(rows)))
+  shown = tester.press("the fish raced like the old dog train like ").text()
   expect shown.contains("Grammar") == (columns >= 80 and rows >= 23)
   if shown.contains("Grammar") { expect guide_rows(shown) == model_guide_rows }
 }
 
 test "the smallest screen still has the whole guide, each tip and the whole help" {
-  var state = Game.new(), session = ui.Session.new((min_columns, min_rows))
-  expect guide_rows(render(edit session, edit state)) == model_guide_rows
+  var tester = Player.new()
+  tester.session.resize((min_columns, min_rows))
+  expect guide_rows(tester.look().text()) == model_guide_rows
   for round in rounds.all {
-    shown = render(edit session, edit state).words().map(word => copy word).join(" ")
+    shown = tester.look().text().words().map(word => copy word).join(" ")
     expect shown.contains(round.tip)
-    session.send_event(:key(:right, :plain))
+    tester.session.send_event(:key(:right, :plain))
   }
 
-  session.send_keys("?")
-  expect render(edit session, edit state).contains("Press any key")
+  expect tester.press("?").text().contains("Press any key")
 }
 
 test "the smallest screen has the whole key line, and each key in the help" {
-  var tester = player.Player.new(rows: min_rows)
+  var tester = Player.new(rows: min_rows)
   expect tester.press("").text().contains("←→ round  # book  ! hint  ? help  Esc quit")
   shown = tester.press("?").text().words().list().join(" ")
   for key in [
@@ -169,30 +165,30 @@ test "the smallest screen has the whole key line, and each key in the help" {
 }
 
 test "a window that's too small keeps the sentence from stray keys" {
-  var (state, _) = play("the old man the boats "), session = ui.Session.new((70, 20))
-  session.send_keys(each(ctrl_u, "."))
-  expect render(edit session, edit state).contains("needs more room")
-  expect state.typed().hound.words.size == 5 and state.total_score() == 0
+  var tester = Player.new()
+  _ = tester.press("the old man the boats ")
+  tester.session.resize((70, 20))
+  expect tester.press(each(ctrl_u, ".")).text().contains("needs more room")
+  expect tester.state.typed().hound.words.size == 5 and tester.state.total_score() == 0
 }
 
 test "a key that comes straight after a resize goes by the new size" {
-  var state = Game.new(), session = ui.Session.new((80, 24))
+  var tester = Player.new()
   for (size, typing) in [((80, 24), "a"), ((70, 20), "b"), ((80, 24), "c")] {
-    session.resize(size)
-    session.send_keys(typing)
-    _ = render(edit session, edit state)
+    tester.session.resize(size)
+    _ = tester.press(typing)
   }
 
-  expect state.typed().draft == "ac"
+  expect tester.state.typed().draft == "ac"
 }
 
 test "Esc asks before it throws a score away in a window that's too small" {
-  var (state, _) = play("the old man the boats."), session = ui.Session.new((70, 20))
-  session.send_keys(escape)
-  expect render(edit session, edit state).contains("Press Esc again") and not session.has_quit()
-  session.send_keys(escape)
-  _ = render(edit session, edit state)
-  expect session.has_quit()
+  var tester = Player.new()
+  _ = tester.press("the old man the boats.")
+  tester.session.resize((70, 20))
+  expect tester.press(escape).text().contains("Press Esc again") and not tester.has_quit()
+  _ = tester.press(escape)
+  expect tester.has_quit()
 }
 
 const any_keys: List<Text> = [
@@ -218,23 +214,23 @@ type Steps = List<Step> where it.size <= 20
 test "at any size, a key changes only a round that's shown, and quits only after a warning" (
   steps: Steps,
 ) {
-  var (state, _) = play("the old man the boats.the old boats "), session = ui.Session.new((80, 24))
-  var shown = render(edit session, edit state)
+  var tester = Player.new()
+  var shown = tester.press("the old man the boats.the old boats ").text()
   for step in steps {
-    before = state
+    before = tester.state
     match step {
-      :key(choice) => session.send_keys(any_keys[choice % any_keys.size])
-      :esc => session.send_keys(escape)
-      :resize(choice) => session.resize(any_sizes[choice % any_sizes.size])
+      :key(choice) => tester.session.send_keys(any_keys[choice % any_keys.size])
+      :esc => tester.session.send_keys(escape)
+      :resize(choice) => tester.session.resize(any_sizes[choice % any_sizes.size])
     }
 
-    seen = replace(edit shown, render(edit session, edit state))
+    seen = replace(edit shown, tester.look().text())
     if not seen.contains("Grammar") {
-      expect state.round_index == before.round_index
-      expect state.typed() == before.typed() and state.cards == before.cards
+      expect tester.state.round_index == before.round_index
+      expect tester.state.typed() == before.typed() and tester.state.cards == before.cards
     }
 
-    if session.has_quit() {
+    if tester.has_quit() {
       expect step is :esc and seen.contains("Your score isn't saved.")
       return
     }
@@ -247,22 +243,22 @@ test "whatever is typed, points come only from a finished sentence in its own ro
   moves: List<Move>,
 ) {
   set_time_limit(120s)
-  var state = Game.new(), session = ui.Session.new((80, 24))
+  var tester = Player.new()
   for move in moves.first_items(40) {
-    before = state
+    before = tester.state
     match move {
-      :word(word) => session.send_keys("{word.spelling()} ")
-      :solve => session.send_keys(solution_text(state.round()))
-      :typing(text) => session.send_event(:paste(text.replace(".", "")))
-      :press(key) => session.send_event(:key(key, :plain))
-      :clear => session.send_keys(ctrl_u)
-      :wait => session.advance(dog.tick)
+      :word(word) => tester.session.send_keys("{word.spelling()} ")
+      :solve => tester.session.send_keys(solution_text(tester.state.round()))
+      :typing(text) => tester.session.send_event(:paste(text.replace(".", "")))
+      :press(key) => tester.session.send_event(:key(key, :plain))
+      :clear => tester.session.send_keys(ctrl_u)
+      :wait => tester.session.advance(dog.tick)
     }
 
-    _ = render(edit session, edit state)
-    for index, card in state.cards {
+    _ = tester.look()
+    for index, card in tester.state.cards {
       if card.best == before.cards[index].best { continue }
-      reader = state.typed().hound
+      reader = tester.state.typed().hound
       expect index == before.round_index and card.best > before.cards[index].best
       expect card.best == reader.distance() and reader.words.last() == :stop
       expect card.goal.required.all(word => reader.words.has(word))
