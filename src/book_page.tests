@@ -1,16 +1,17 @@
-import ./player { Player, backspace, ctrl_u, ctrl_w, down, escape, left, right, screen_after, up }
-
-fn spaced(text: Str) -> Text { text.words().list().join(" ") }
+import ./helpers { squeezed }
+import ./player {
+  Player, backspace, ctrl_u, ctrl_w, down, escape, left, pasted, right, screen_after, up,
+}
 
 // Returns the number of the round that's chosen after these keys.
 fn chosen_after(keys: Str) -> Int? {
-  (_, some(rest)) = spaced(screen_after(keys)).cut_text("› ") else return none
+  (_, some(rest)) = squeezed(screen_after(keys)).cut_text("› ") else return none
   (try rest.words().first()).to_int()
 }
 
 test "the page lists every round, and gives the total" {
   var tester = Player.new("1: the old like boats.\n3: the horse raced past the barn fell.")
-  expect tester.press("#").text().lines().map(row => spaced(row)).filter(row => row != "") == [
+  expect tester.press("#").text().lines().map(row => squeezed(row)).filter(row => row != "") == [
     "THE BOOK OF BEST SENTENCES Score 5, with 1 of 10 rounds won.",
     "Round Won Best To beat Sentence",
     "› 1 The harbor no 1 1 the old like boats.",
@@ -39,7 +40,7 @@ test "the smallest screen shows the longest sentence whole when it's chosen, wit
   longest = "{thing} that painted {thing} near {thing} painted {thing} near {thing}."
   var tester = Player.new("2: {longest}", rows: 23)
   expect tester.press("#").text().contains("…")
-  shown = spaced(tester.press(down).text())
+  shown = squeezed(tester.press(down).text())
   expect shown.contains("› 2 The estate no 0 2 {longest} 3 The farm") and not shown.contains("…")
   for round in rounds.all { expect shown.contains(round.title) }
 
@@ -49,14 +50,14 @@ test "the smallest screen shows the longest sentence whole when it's chosen, wit
 test "Esc and # go back with nothing changed, whatever was typed or pasted on the page" {
   var tester = Player.new()
   before = tester.press("the old man the boats ca ").text()
-  keys = ["x", ".", " ", "\t", "?", "!", backspace, ctrl_u, ctrl_w, left, "\x1b[200~.\r#\x1b[201~"]
+  keys = ["x", ".", " ", "\t", "?", "!", backspace, ctrl_u, ctrl_w, left, pasted(".\r#")]
   page = tester.press("#{down}").text()
   for key in keys { expect tester.press(key).text() == page }
   expect tester.press(each(escape, "#")).text() == before and not tester.has_quit()
 }
 
 test "# is ignored in a paste, and only closes the help" {
-  expect screen_after("\x1b[200~the old# man the boats.#\x1b[201~").contains("Round won!")
+  expect screen_after(pasted("the old# man the boats.#")).contains("Round won!")
   expect screen_after("?#").contains("Grammar")
 }
 
@@ -80,7 +81,7 @@ test "the page gives the raised distances to beat, and counts the wins by them" 
     "1: the boats sailed past the old barn fell.\n3: the horse raced past the old barn hounds fell.",
     beat: 5,
   )
-  expect tester.press("#").text().lines().map(row => spaced(row)).filter(row => row != "") == [
+  expect tester.press("#").text().lines().map(row => squeezed(row)).filter(row => row != "") == [
     "THE BOOK OF BEST SENTENCES Score 11, with 1 of 10 rounds won.",
     "Round Won Best To beat Sentence",
     "› 1 The harbor no 5 5 the boats sailed past the old barn",

@@ -1,5 +1,6 @@
 import random { Rng }
 import extra/tui { Style }
+import ./helpers { run_dog_to_rest }
 import ./model
 import ./player { solution_text, spellings }
 import ./rounds
@@ -8,7 +9,7 @@ import ./rounds
 fn drawn(text: Str, rows: Int, width: Int = 80) -> Text {
   var state = Game.new(), frame = Frame.new((width, dog.height + 1 + rows))
   expect state.handle(:paste("{text} "))
-  while state.dog.is_running(state.typed().hound) { state.move_dog() }
+  run_dog_to_rest(edit state)
   draw(edit frame, state)
   frame.text()
 }
@@ -166,7 +167,7 @@ test "the dog sleeps only once every round is won" {
   for index, round in rounds.all {
     var frame = Frame.new((80, 8))
     expect state.handle(:paste(solution_text(round)))
-    while state.dog.is_running(state.typed().hound) { state.move_dog() }
+    run_dog_to_rest(edit state)
     draw(edit frame, state)
     expect frame.text().contains("z Z") == (index == rounds.all.size - 1)
     expect state.handle(:key(:right, :plain))
@@ -210,7 +211,7 @@ fn after_each_word(words: [Text], width: Int, inspect: fn(Frame, Hound)) {
   for word in words {
     var frame = Frame.new((width, 8))
     expect state.handle(:paste("{word} ")) and state.typed().refusal is none
-    while state.dog.is_running(state.typed().hound) { state.move_dog() }
+    run_dog_to_rest(edit state)
     draw(edit frame, state)
     inspect(frame, state.typed().hound)
   }

@@ -1,4 +1,5 @@
 import extra/tui { Key }
+import ./helpers { run_dog_to_rest }
 import ./player { solution_text }
 
 fn Game.press(edit self, key: Key) { expect @handle(:key(key, :plain)) }
@@ -221,7 +222,7 @@ test "a save is due just when a sentence scores, even 0, a repeat or less than t
 
 test "the dog is at the end of the sentence after an erasure or a change of round" {
   var state = game_after("the old man the ")
-  while state.dog.is_running(state.typed().hound) { state.move_dog() }
+  run_dog_to_rest(edit state)
   expect state.handle(:key(:char('h'), :ctrl))  // Some terminals send Ctrl-H for Backspace.
   expect state.typed().draft == "the" and state.dog.position == 17
   state.press(:right)
@@ -232,7 +233,7 @@ test "the dog is at the end of the sentence after an erasure or a change of roun
 
 test "a replay starts the dog again, and doesn't retry a save that failed" {
   var state = game_after("the old man the boats.")
-  while state.dog.is_running(state.typed().hound) { state.move_dog() }
+  run_dog_to_rest(edit state)
   state.note_failed_save("no room")
   state.press(:char('#'))
   state.press(:enter)
@@ -242,7 +243,7 @@ test "a replay starts the dog again, and doesn't retry a save that failed" {
 
 test "the dog runs a pasted sentence from its start, when it replaces a finished one" {
   var state = game_after("the horse fell.")
-  while state.dog.is_running(state.typed().hound) { state.move_dog() }
+  run_dog_to_rest(edit state)
   expect state.handle(:paste("the old man the boats."))
   expect state.dog.position == 0
 }

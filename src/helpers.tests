@@ -1,4 +1,5 @@
 // Small helpers that the tests of several modules share.
+import ./game { Game }
 import ./hound { Hound }
 import ./vocabulary
 
@@ -11,3 +12,10 @@ pub fn hound_after(text: Str) -> Hound {
 
   reader
 }
+
+pub fn run_dog_to_rest(edit state: Game) {
+  while state.dog.is_running(state.typed().hound) { state.move_dog() }
+}
+
+// Returns the text on one line, with one space between its words.
+pub fn squeezed(text: Str) -> Text { text.words().list().join(" ") }

@@ -1,12 +1,11 @@
 import ./grammar { Role }
+import ./helpers { squeezed }
 import ./model
 import ./player { Player, right, screen_after }
 import ./rounds { Beat }
 
-// Returns all that's on the screen after these keys, with one space between words.
-fn said(keys: Str, beat: Beat = 0) -> Text {
-  screen_after(keys, beat).words().map(word => copy word).join(" ")
-}
+// The screen is squeezed, since a remark can be wrapped over two rows.
+fn said(keys: Str, beat: Beat = 0) -> Text { squeezed(screen_after(keys, beat)) }
 
 // The roles that the model can read after these words.
 fn model_choices(text: Str) -> Text {

@@ -1,5 +1,6 @@
 // Whole games with --beat and --help. book_file.tests has those with --book.
 import server/scenarios { read_file, run_command, write_file }
+import ./helpers { squeezed }
 import ./player { left, right }
 import ./rounds
 import ./running { at_home, estate, farm, harbor, home_book, start_game }
@@ -94,7 +95,7 @@ test "a --beat that can't be used stops the game before it touches the book" wit
 
 test "--help describes --beat, and the highest N that it gives can be used" with scenarios {
   at_home(() => {
-    help = run_command("--help").stdout.words().list().join(" ")
+    help = squeezed(run_command("--help").stdout)
     expect help.contains(
       "--beat N raise any lower distance to beat to N, at most {rounds.max_beat}"
     )

@@ -1,11 +1,12 @@
 import random
 import extra/tui { Style }
+import ./helpers { squeezed }
 import ./model
 import ./player { Player, backspace, ctrl_u, ctrl_w, frame_after, left, right, spellings }
 import ./rounds { Beat }
 
 fn rows(frame: Frame) -> List<Text> {
-  frame.text().lines().first_items(height).map(row => row.words().map(word => copy word).join(" "))
+  frame.text().lines().first_items(height).map(row => squeezed(row))
 }
 
 test "the score adds up every round's best, and a round that has only scored isn't marked as won" {

@@ -1,6 +1,7 @@
+import ./helpers { squeezed }
 import ./model
 import ./player {
-  Player, backspace, ctrl_u, ctrl_w, escape, right, screen_after, solution_text, spellings,
+  Player, backspace, ctrl_u, ctrl_w, escape, pasted, right, screen_after, solution_text, spellings,
 }
 import ./rounds
 import ./vocabulary
@@ -42,7 +43,7 @@ test "a space ends a word, and a full stop or Enter ends the sentence" {
   expect sentence("the old man" + each(".", "\r", " .", ".. ")) == "the old man .|"
 }
 
-expect sentence("\x1b[200~the old\nman.\x1b[201~") == "the old man .|"
+expect sentence(pasted("the old\nman.")) == "the old man .|"
 expect sentence("the old man.du") == "|du"
 
 test "Tab completes a word, and prefers one that can come next" {
@@ -142,7 +143,7 @@ test "the smallest screen still has the whole guide, each tip and the whole help
   tester.session.resize((min_columns, min_rows))
   expect guide_rows(tester.look().text()) == model_guide_rows
   for round in rounds.all {
-    shown = tester.look().text().words().map(word => copy word).join(" ")
+    shown = squeezed(tester.look().text())
     expect shown.contains(round.tip)
     tester.session.send_event(:key(:right, :plain))
   }
@@ -153,7 +154,7 @@ test "the smallest screen still has the whole guide, each tip and the whole help
 test "the smallest screen has the whole key line, and each key in the help" {
   var tester = Player.new(rows: min_rows)
   expect tester.press("").text().contains("←→ round  # book  ! hint  ? help  Esc quit")
-  shown = tester.press("?").text().words().list().join(" ")
+  shown = squeezed(tester.press("?").text())
   for key in [
     "Backspace erase a letter",
     "Ctrl-U erase the sentence",
@@ -199,7 +200,7 @@ const any_keys: List<Text> = [
   "\t",
   "?",
   "!",
-  "\x1b[200~fell.\x1b[201~",
+  pasted("fell."),
   backspace,
   ctrl_u,
   ctrl_w,
