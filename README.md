@@ -80,9 +80,10 @@ the hound retrace more than 28 words.
   with the full stop or Enter raises the best to its distance, if that's more. No other key scores,
   and no key or paste lowers a best or changes another round's. A round is won just when its best is
   more than its distance to beat.
-- **The best sentence is kept.** In play, and when a save merges the game's sentences with the
-  file's, a round takes a sentence just when it has none or a worse one. A key that scores makes a
-  save due, and a save that's then tried either succeeds or gives the narrator its failure to report.
+- **The best sentence is kept.** When a key ends a sentence that scores, and when a save merges the
+  game's sentences with the file's, a round takes the new one just if it has none or a worse one.
+  That key makes a save due, and a save that's then tried either succeeds or gives the narrator its
+  failure to report.
 - **Stray keys do no harm.** Nothing on the book's page changes a score or makes a save due. No
   sentence or score is changed by a paste that's too long, or by any key once the game has found its
   window too small.
